@@ -1,0 +1,111 @@
+// A record of one sensor's temperatures, and how it's read from CSV.
+import ./clock { Time }
+import ./degrees { Temperature }
+import ./sheet { Problem }
+
+// A sample is known by its index in `times` and `temperatures`.
+pub type Recording {
+  pub readonly sensor: Text,
+  pub readonly clock: clock.Clock,
+  pub readonly times: List<Time>,
+  pub readonly temperatures: List<Temperature>,
+  // How many rows were left out because they had no reading.
+  pub readonly missing: Size,
+} where times.size == temperatures.size and times.size >= 2 and times[0] < times[times.size - 1]
+
+// Reads rows that begin with a time. The temperature is in the column whose heading is `sensor`,
+// or else in the second.
+pub fn parse(text: Str, sensor: Str? = none) -> Recording {
+  var reader = Reader {}, is_first = true
+  sheet.each_row(text, (line, cells) => {
+    is_heading = is_first and reader.read_heading(line, cells, sensor)
+    if not is_heading { reader.read_sample(line, cells) }
+    is_first = false
+  })
+
+  Reader { sensor: name, clock: some(kind), times, temperatures, missing, .. } =
+    take reader else fail too_short()
+  if times.size < 2 { fail too_short() }
+  Recording { sensor: name, clock: kind, times, temperatures, missing }
+}
+
+fn too_short() -> Problem {
+  Problem { reason: "a record needs at least two temperatures" }
+}
+
+type Reader {
+  sensor: Text = "",
+  column: Size = 1,
+  clock: clock.Clock? = none,
+  times: List<Time> = [],
+  temperatures: List<Temperature> = [],
+  missing: Size = 0,
+}
+
+// Chooses the column, given the first row. Returns false if that row is a sample.
+fn Reader.read_heading(edit self, line: Size, cells: [Text], sensor: Str?) -> Bool {
+  if cells.size < 2 {
+    fail Problem { line, reason: "a row needs a time and a temperature" }
+  }
+
+  if sensor is some(name) {
+    @column = column_named(name, line, cells)
+  } else if clock.parse(cells[0].trim()) is not none or cells[1].trim().to_float() is not none {
+    return false
+  }
+
+  @sensor = cells[@column].trim()
+  true
+}
+
+fn column_named(name: Str, line: Size, headings: [Text]) -> Size {
+  sensors = headings[1..].map(heading => Text(heading.trim()))
+  at = sensors.find_where(sensor => sensor == name) else fail Problem {
+    line,
+    reason: `no column is named "` + name + `". There's ` + sensors.join(", "),
+  }
+
+  if sensors.count(sensor => sensor == name) > 1 {
+    fail Problem { line, reason: "more than one column is named \"{name}\"" }
+  }
+
+  at + 1
+}
+
+fn Reader.read_sample(edit self, line: Size, cells: [Text]) {
+  time = @read_time(line, cells[0].trim())
+  reading = cells[@column].trim()
+  if reading.is_empty() or reading.equals_no_case_ascii("nan") {
+    @missing += 1
+    return
+  }
+
+  if @times.last() is some(previous) and time <= previous {
+    fail Problem { line, reason: "this time isn't later than the one before it" }
+  }
+
+  temperature = parse_temperature(reading) else fail Problem {
+    line,
+    reason: "\"{reading}\" isn't a temperature from -273.15 to 1,000,000 °C",
+  }
+
+  @times.push(time)
+  @temperatures.push(temperature)
+}
+
+fn Reader.read_time(edit self, line: Size, text: Str) -> Time {
+  (kind, time) = clock.parse(text) else fail Problem {
+    line,
+    reason: "\"{text}\" isn't a number of seconds or a time like 2026-03-01 14:30:00",
+  }
+
+  if @clock is some(earlier) and kind != earlier {
+    reason = "this time is {kind.description}, but the first is {earlier.description}"
+    fail Problem { line, reason }
+  }
+
+  @clock = kind
+  time
+}
+
+fn parse_temperature(text: Str) -> Temperature? { Temperature.of(try degrees.parse(text)) }

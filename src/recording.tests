@@ -1,0 +1,70 @@
+fn refusal(text: Str, sensor: Str? = none) -> Text {
+  _ = parse(text, sensor) catch problem { return problem.message() }
+  "accepted"
+}
+
+test "a record is read with or without a heading" {
+  record = parse("seconds, cell 1\n0, 20.5\n1.5, -3\n")
+  expect record.sensor == "cell 1" and record.clock == :elapsed
+  expect record.times == [0, 1_500_000] and record.temperatures == [20.5, -3]
+  expect parse("0,20.5\n1.5,-3").temperatures == [20.5, -3]
+}
+
+test "a spreadsheet's export is read" {
+  record = parse("\u{feff}\"Time\";\"T\"\r\n2026-03-01 00:00;20\r\n\r\n2026-03-01 00:01;21\r\n")
+  expect record.clock == :local and record.times[1] - record.times[0] == 60_000_000
+  expect parse("t\tT\n0\t1\n1\t2\n").temperatures == [1, 2]
+}
+
+test "times with a zone stay in order when the clocks go back" {
+  record = parse("2026-10-25T02:59+02:00,20\n2026-10-25T02:00+01:00,21\n")
+  expect record.clock == :utc and record.times[1] - record.times[0] == 60_000_000
+}
+
+test "a sensor is chosen by its heading" {
+  expect parse("t,a,b\n0,1,5\n1,2,6\n", "b").temperatures == [5, 6]
+  expect parse("t,101,102\n0,1,5\n1,2,6\n", "102").temperatures == [5, 6]
+  expect refusal("t,a,b\n0,1,5\n", "c") == `line 1: no column is named "c". There's a, b`
+  expect refusal("t,a,a\n0,1,5\n", "a") == `line 1: more than one column is named "a"`
+}
+
+test "rows with no reading are left out and counted" {
+  record = parse("t,T\n0,\n1,20\n2,NaN\n3,21\n")
+  expect record.temperatures == [20, 21] and record.times == [1_000_000, 3_000_000]
+  expect record.missing == 2
+}
+
+test "a failed sensor's value is refused" {
+  reading = each("-9999", "9.9e37", "open", "inf", "-273.16")
+  expect refusal("0,20\n\n1,{reading}\n")
+    == "line 3: \"{reading}\" isn't a temperature from -273.15 to 1,000,000 °C"
+}
+
+test "times have to rise, and be written in one way" {
+  expect refusal("5,20\n{each(4, 5)},21\n")
+    == "line 2: this time isn't later than the one before it"
+  expect refusal("5,20\n2026-03-01 10:00,21\n")
+    == "line 2: this time is a date with no time zone, but the first is a number of seconds"
+}
+
+test "a damaged first row isn't taken for a heading" {
+  expect refusal("0x,20\n1,21\n2,22\n").starts_with(`line 1: "0x" isn't a number of seconds`)
+  expect refusal("0,2x\n1,21\n2,22\n").starts_with(`line 1: "2x" isn't a temperature`)
+}
+
+test "rows of the wrong shape are refused" {
+  expect refusal("0,20\n1,21,5\n") == "line 2: this row has 3 cells, but the first has 2"
+  expect refusal("0,20\n1") == "line 2: this row has 1 cell, but the first has 2"
+  expect refusal("20\n21\n") == "line 1: a row needs a time and a temperature"
+  expect refusal("0,20\n1,\"21\n") == "line 2: a quote isn't closed"
+  expect refusal(each("", "t,T\n", "0,20\n", "0,\n1,\n"))
+    == "a record needs at least two temperatures"
+}
+
+test "any temperatures read back as they were written" (values: List<Temperature>) {
+  var text = "t,T\n-2,0\n-1,0\n"
+  for second, value in values { text.add("{second},{value}\n") }
+  expect parse(text).temperatures[2..] == values
+}
+
+test "no text causes a panic" (text: Text) { _ = refusal(text) }

@@ -1,0 +1,28 @@
+// Reads the rows of a CSV file, and describes what's wrong with one.
+import csv
+
+// `line` is none for a problem with the file as a whole.
+pub data Problem { line: Size? = none, reason: Text }
+
+pub fn Problem.message(self) -> Text {
+  if @line is some(number) { "line {number}: {@reason}" } else { @reason }
+}
+
+// Calls `handle` with the line number and the cells of each row. The cells aren't trimmed.
+pub fn each_row(text: Str, handle: fn(Size, [Text]) fails Problem) {
+  var rows = csv.reader(text, csv.guess_separator(text)), width: Size? = none
+  while next_row(edit rows) {
+    // A row of another width may have been cut short, or have a comma inside a number.
+    if width is some(expected) and rows.row.size != expected {
+      reason = "this row has {rows.row.size.with_noun("cell")}, but the first has {expected}"
+      fail Problem { line: rows.line, reason }
+    }
+
+    width = rows.row.size
+    handle(rows.line, rows.row)
+  }
+}
+
+fn next_row(edit rows: csv.Reader) -> Bool {
+  rows.next() catch e { fail Problem { line: e.line, reason: "{e.kind.message()}" } }
+}
