@@ -10,9 +10,13 @@ pub type Temperature = Degrees where -273.15 <= it <= 1_000_000
 pub type Swing = Degrees where 0 <= it <= 1_000_273.15
 
 // Reads a number, and rounds it to a millionth of a degree.
-pub fn parse(text: Str) -> Degrees? {
+fn parse(text: Str) -> Degrees? {
   Degrees.read(text) else Degrees.from_float(try text.to_float(), :half_even)
 }
+
+pub fn parse_temperature(text: Str) -> Temperature? { Temperature.of(try parse(text)) }
+
+pub fn parse_swing(text: Str) -> Swing? { Swing.of(try parse(text)) }
 
 // Returns every digit of a value, and no zeros after its last one.
 pub fn exact(value: Degrees) -> Text { value.text().without_trailing_zeros() }

@@ -84,7 +84,7 @@ fn Reader.read_sample(edit self, line: Size, cells: [Text]) {
     fail Problem { line, reason: "this time isn't later than the one before it" }
   }
 
-  temperature = parse_temperature(reading) else fail Problem {
+  temperature = degrees.parse_temperature(reading) else fail Problem {
     line,
     reason: "\"{reading}\" isn't a temperature from -273.15 to 1,000,000 °C",
   }
@@ -107,5 +107,3 @@ fn Reader.read_time(edit self, line: Size, text: Str) -> Time {
   @clock = kind
   time
 }
-
-fn parse_temperature(text: Str) -> Temperature? { Temperature.of(try degrees.parse(text)) }

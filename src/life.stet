@@ -1,0 +1,81 @@
+// The table of how many swings of each size a joint should survive, and the wear that follows.
+import ./degrees { Swing }
+import ./sheet { Problem }
+
+type Row { line: Size, swing: Swing, cycles: F64 }
+
+// The rows run from the smallest swing to the largest.
+pub type LifeTable { rows: List<Row> } where rows.size >= 2
+
+// Reads rows of a swing and the number of such cycles that a joint survives, in any order.
+pub fn parse(text: Str) -> LifeTable {
+  var rows = List<Row>(), is_first = true
+  sheet.each_row(text, (line, cells) => {
+    [swing, cycles] = cells
+      else fail Problem { line, reason: "a row needs just a swing and a number of cycles" }
+
+    is_heading = is_first and cells.all(cell => cell.trim().to_float() is none)
+    if not is_heading { rows.push(parse_row(line, swing.trim(), cycles.trim())) }
+    is_first = false
+  })
+
+  if rows.size < 2 {
+    fail Problem { reason: "a life table needs at least two rows" }
+  }
+
+  rows.sort_by(row => row.swing)
+  for at in 1..rows.size { check_order(rows[at - 1], rows[at]) }
+  LifeTable { rows }
+}
+
+fn parse_row(line: Size, swing_text: Str, cycles_text: Str) -> Row {
+  swing = parse_swing(swing_text)
+    else fail Problem { line, reason: "\"{swing_text}\" isn't a possible swing of more than 0 °C" }
+
+  cycles = parse_cycles(cycles_text)
+    else fail Problem { line, reason: "\"{cycles_text}\" isn't a number of cycles of 1 or more" }
+
+  Row { line, swing, cycles }
+}
+
+fn parse_swing(text: Str) -> Swing? {
+  swing = try degrees.parse_swing(text)
+  if swing > 0 { swing } else { none }
+}
+
+fn parse_cycles(text: Str) -> F64? {
+  cycles = try text.to_float()
+  if cycles.is_finite() and cycles >= 1.0 { cycles } else { none }
+}
+
+fn check_order(smaller: Row, larger: Row) {
+  if larger.swing == smaller.swing {
+    fail Problem { line: larger.line, reason: "line {smaller.line} already has this swing" }
+  }
+
+  if larger.cycles > smaller.cycles {
+    reason = "a joint can't survive more of these than of the smaller swing on line {smaller.line}"
+    fail Problem { line: larger.line, reason }
+  }
+}
+
+// Returns false if the wear of this swing has to be extrapolated.
+pub fn LifeTable.covers(self, swing: Swing) -> Bool {
+  @rows[0].swing <= swing <= @rows[@rows.size - 1].swing
+}
+
+// Returns the share of a joint's life that one full cycle uses up, by Miner's rule. Life follows a
+// straight line on log-log axes through the two nearest rows, as the Coffin-Manson law has it.
+pub fn LifeTable.wear(self, swing: Swing) -> F64 {
+  rows_up_to = @rows.partition_point(row => row.swing <= swing)
+  pair = (rows_up_to - 1).clamp(0, @rows.size - 2)
+  (low, high) = (@rows[pair], @rows[pair + 1])
+  exponent = (low.cycles / high.cycles).ln() / (F64(high.swing) / F64(low.swing)).ln()
+
+  // Working from the row at or below the swing gives the table's own figures exactly.
+  base = if swing >= high.swing { high } else { low }
+  share = (F64(swing) / F64(base.swing)).pow(exponent) / base.cycles
+
+  // Far beyond the table the line falls below one cycle, but a joint can only break once.
+  min(share, 1.0)
+}

@@ -1,0 +1,60 @@
+// Life falls with the square of the swing up to 20, and with its cube from there.
+const bent = "swing, cycles\n10, 40000\n20, 1e4\n40, 1250\n"
+
+fn refusal(text: Str) -> Text {
+  _ = parse(text) catch problem { return problem.message() }
+  "accepted"
+}
+
+fn has_life(joint: LifeTable, swing: Swing, cycles: F64) -> Bool {
+  (joint.wear(swing) * cycles - 1.0).abs() < 1e-12
+}
+
+test "a swing in the table has exactly its row's life" {
+  joint = parse(each(bent, "40,1250\n10,40000\n20,10000"))
+  expect joint.wear(10) == 1.0 / 40000.0 and joint.wear(20) == 1.0 / 10000.0
+  expect joint.wear(40) == 1.0 / 1250.0
+}
+
+test "a swing between two rows follows their slope" {
+  expect has_life(parse(bent), 16, 15625.0) and has_life(parse(bent), 25, 5120.0)
+}
+
+test "a swing outside the table follows the nearest slope" {
+  joint = parse(bent)
+  expect has_life(joint, 1, 4_000_000.0) and has_life(joint, 100, 80.0)
+  expect joint.covers(10) and joint.covers(40)
+  expect not joint.covers(9.999999) and not joint.covers(40.000001)
+}
+
+test "one cycle uses up a whole life at most" { expect parse(bent).wear(1000) == 1.0 }
+
+test "even a cliff or a flat table gives a share from 0 to 1" (swing: Swing) {
+  joint = parse(each("999999.999999,1e308\n1000000,1", "0.000001,1e308\n0.000002,1", "1,5\n2,5"))
+  expect 0.0 <= joint.wear(swing) <= 1.0
+}
+
+test "a larger swing never wears less" {
+  joint = parse(bent)
+  for tenths in 1..5000 {
+    expect joint.wear(Swing.units(tenths * 100_000))
+      <= joint.wear(Swing.units((tenths + 1) * 100_000))
+  }
+}
+
+test "a table that makes no sense is refused" {
+  expect refusal(each("", "swing,cycles\n10,500")) == "a life table needs at least two rows"
+  expect refusal("10,500\n10,400") == "line 2: line 1 already has this swing"
+  expect refusal("20,900\n10,500")
+    == "line 1: a joint can't survive more of these than of the smaller swing on line 2"
+  expect refusal("10,1,000\n20,5") == "line 1: a row needs just a swing and a number of cycles"
+}
+
+test "so is a number that makes none, even in the first row" {
+  swing = each("0", "-5", "1O")
+  cycles = each("0", "0.5", "inf", "NaN", "many")
+  expect refusal("{swing},500\n20,9")
+    == "line 1: \"{swing}\" isn't a possible swing of more than 0 °C"
+  expect refusal("10,{cycles}\n20,9")
+    == "line 1: \"{cycles}\" isn't a number of cycles of 1 or more"
+}
