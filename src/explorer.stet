@@ -1,0 +1,82 @@
+// The program's state, and what the user can do to it. Nothing here knows about the screen.
+import ./degrees { Swing }
+import ./life { LifeTable }
+import ./rainflow { Cycle }
+import ./recording { Recording }
+import ./survey { Rated, Survey }
+import ./window { Window }
+
+// The state is copied for each key, so its large parts are Frozen.
+pub type Explorer {
+  pub readonly record: Frozen<Recording>,
+  pub readonly joint: Frozen<LifeTable>,
+  // Every cycle in the record, whatever the threshold. They're counted just once.
+  ranked: Frozen<List<Rated>>,
+  pub readonly survey: Frozen<Survey>,
+  // A position in `survey.listed`, or 0 if that's empty.
+  pub readonly selected: Size,
+  // Panning and zooming are methods of the window, which can't reach the cycles.
+  pub window: Window,
+}
+
+pub fn Explorer.new(take record: Recording, take joint: LifeTable, threshold: Swing) -> Explorer {
+  ranked = survey.rank(record.temperatures, joint)
+  Explorer {
+    window: Window.new(record.times),
+    survey: Frozen.of(Survey.new(ranked, threshold)),
+    ranked: Frozen.of(ranked),
+    record: Frozen.of(record),
+    joint: Frozen.of(joint),
+    selected: 0,
+  }
+}
+
+pub fn Explorer.selection(self) -> Rated? { @survey.listed.get(@selected) }
+
+// Does nothing if the list has no such position.
+pub fn Explorer.select(edit self, position: Int) {
+  if 0 <= position < @survey.listed.size { @selected = position }
+}
+
+// Selects the cycle at this position in the list, if there is one, and zooms to it.
+pub fn Explorer.visit(edit self, position: Int) {
+  item = @survey.listed.get(position) else return
+  @selected = position
+  @window.frame(@record.times[item.cycle.start], @record.times[item.cycle.last()])
+}
+
+pub type End = start | end
+
+pub fn sample_at(cycle: Cycle, which: End) -> Size {
+  match which {
+    :start => cycle.start
+    :end => cycle.end
+  }
+}
+
+// Puts the cursor on one end of the selected cycle.
+pub fn Explorer.jump_to(edit self, which: End) {
+  item = @selection() else return
+  @window.jump_to(@record.times[sample_at(item.cycle, which)])
+}
+
+// The thresholds that the keys step through. The command line can give any other.
+const thresholds: [Swing] = [
+  0, 0.01, 0.02, 0.05, 0.1, 0.2, 0.3, 0.5, 1, 2, 3, 5, 10, 20, 30, 50, 100,
+]
+
+pub fn Explorer.raise_threshold(edit self) {
+  if thresholds.first_where(step => step > @survey.threshold) is some(step) { @set_threshold(step) }
+}
+
+pub fn Explorer.lower_threshold(edit self) {
+  if thresholds.last_where(step => step < @survey.threshold) is some(step) { @set_threshold(step) }
+}
+
+// The selected cycle stays selected, unless it's now noise. Then the list goes back to its top.
+fn Explorer.set_threshold(edit self, threshold: Swing) {
+  previous = @selection()?.cycle
+  kept = Survey.new(@ranked.value, threshold)
+  @selected = kept.listed.find_where(item => item.cycle == previous) else 0
+  @survey = Frozen.of(kept)
+}
