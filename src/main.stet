@@ -1,23 +1,31 @@
-// cycles RECORD
+// cycles RECORD LIFE
 //
-// Loads a temperature record, and shows it on the terminal until the user quits.
+// Loads a temperature record and a life table, and shows their cycles on the terminal until the
+// user quits.
 import cli
 import io
 import screen_io { ScreenIo }
 import system
 import terminal
 import extra/term_ui as ui
-import ./recording { Recording }
+import ./degrees { Swing }
+import ./explorer { Explorer }
+import ./life
+import ./recording
 import ./sheet
 import ./view
 
 // Explores the heating and cooling cycles in a temperature record.
 data Options {
-  record: cli.File,  // CSV rows of a time and a temperature in °C
-  column: Text?,     // the heading of the temperatures, if they aren't in the second column
+  record: cli.File,    // CSV rows of a time and a temperature in °C
+  life: cli.File,      // CSV rows of a swing in °C and the cycles that a joint survives
+  noise: Swing = 0.5,  // ignore reversals smaller than this
+  column: Text?,       // the heading of the temperatures, if they aren't in the second column
 }
 
-Options is cli.Cli { record as "RECORD", column as "-c --column NAME" }
+Options is cli.Cli {
+  record as "RECORD", life as "LIFE", noise as "-n --noise DEGREES", column as "-c --column NAME"
+}
 
 // How long the program has to finish after a signal such as SIGTERM.
 const time_to_stop = 5s
@@ -34,10 +42,10 @@ fn load<T: Owned>(file: cli.File, parse: fn(Str) -> T fails sheet.Problem) -> T 
 }
 
 // Takes over the terminal, runs the view until it ends, and then puts the terminal back.
-fn run_on_screen(edit record: Frozen<Recording>) -> ui.Ending {
+fn run_on_screen(edit app: Explorer) -> ui.Ending {
   (ending, received) = terminal.full_screen(time_to_stop, screen => with ScreenIo = screen.io() {
-    ui.run(edit record, (edit draft, edit provider) => with ui.View = edit provider {
-      view.show(draft.value)
+    ui.run(edit app, (edit draft, edit provider) => with ui.View = edit provider {
+      view.show(edit draft)
     })
   }) catch e {
     fail Failure { message: "can't use the terminal: {e}" }
@@ -49,8 +57,11 @@ fn run_on_screen(edit record: Frozen<Recording>) -> ui.Ending {
 }
 
 fn run(options: Options) -> ui.Ending {
-  var record = Frozen.of(load(options.record, text => recording.parse(text, options.column)))
-  run_on_screen(edit record)
+  // The table is small, so a mistake in it is reported before the long wait for the record.
+  joint = load(options.life, life.parse)
+  record = load(options.record, text => recording.parse(text, options.column))
+  var app = Explorer.new(record, joint, options.noise)
+  run_on_screen(edit app)
 }
 
 fn main() -> u8 {

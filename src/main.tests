@@ -6,10 +6,11 @@ import unix { FakeTerminal }
 fn disk_with_inputs() -> FakeDisk {
   var disk = FakeDisk.new()
   disk.files["pack.csv"] = copy "t,cell\n0,20\n60,60\n120,40\n180,50\n240,10\n".bytes
+  disk.files["life.csv"] = copy "10,10000\n100,100\n".bytes
   disk
 }
 
-with Env = FakeEnv { vars: Map(), arguments: ["pack.csv"] },
+with Env = FakeEnv { vars: Map(), arguments: ["pack.csv", "life.csv"] },
   Fs, Disk = disk_with_inputs(),
   Log = FakeLog.new(),
   Signals = FakeSignals.new(),
@@ -61,4 +62,24 @@ test "a heading needn't be UTF-8" {
   Fs.files["pack.csv"] = concat(["t,", [0xb0], "C\n0,20\n1,21\n"])
   Stdin.after(1s, "q")
   expect main() == 0
+}
+
+test "a bad life table is refused" {
+  run_as_written()
+  Fs.files["life.csv"] = copy "10,500\n".bytes
+  expect main() == 1 and Log.lines == ["cycles: life.csv: a life table needs at least two rows"]
+}
+
+test "the options choose the sensor and the threshold" {
+  run_as_written()
+  Fs.files["pack.csv"] = copy "t,a,b\n0,1,0\n1,1,9\n2,1,7\n3,1,20\n".bytes
+  Env.arguments = ["pack.csv", "life.csv", "--column", "b", "--noise", "2.25"]
+  Stdin.after(1s, "q")
+  expect main() == 0 and Stdout.out.contains("0 full + 1 half cycles · noise < 2.25°")
+}
+
+test "a negative threshold is refused" {
+  run_as_written()
+  Env.arguments = ["pack.csv", "life.csv", "--noise=-1"]
+  expect main() == 2 and Stdout.out.is_empty()
 }

@@ -107,3 +107,8 @@ fn Reader.read_time(edit self, line: Size, text: Str) -> Time {
   @clock = kind
   time
 }
+
+// Returns true if the sample `to` is warmer than the sample `from`.
+pub fn Recording.rises(self, from: Size, to: Size) -> Bool {
+  @temperatures[from] < @temperatures[to]
+}

@@ -1,9 +1,50 @@
-// What the screen shows, and what each key does.
+// The screen's layout, and what each key does.
 import extra/term_ui as ui
+import extra/tui { Run }
+import ./cycle_list
+import ./degrees
+import ./explorer { Explorer }
+import ./labels
+import ./palette
 import ./recording { Recording }
+import ./survey { Survey }
 
-pub fn show(record: Recording) {
-  ui.label("{record.sensor} · {record.times.size.with_noun("sample")}")
-  if ui.is_pressed(:char('q'), help: "quit") { ui.quit() }
-  ui.key_help()
+// This runs several times for each key, so the state changes only inside a handler.
+pub fn show(edit app: Explorer) {
+  show_title(app.record.value)
+  show_totals(app.survey.value)
+  cycle_list.show(edit app)
+  cycle_list.show_details(app)
+  ui.label("< > noise  q quit", style: palette.muted)
+  handle_keys(edit app)
+}
+
+fn handle_keys(edit app: Explorer) {
+  if is_typed("<") { app.lower_threshold() }
+  if is_typed(">") { app.raise_threshold() }
+  if is_typed("q") { ui.quit() }
+}
+
+// Returns true when any one of these characters is typed.
+fn is_typed(keys: Str) -> Bool { keys.char_list().any(key => ui.is_pressed(:char(key))) }
+
+fn show_title(record: Recording) {
+  length = labels.duration(record.times[record.times.size - 1] - record.times[0])
+  var facts = " · {record.times.size.with_noun("sample")} over {length}"
+  if record.missing > 0 { facts.add(" · {record.missing.with_commas()} missing") }
+  if record.clock is :utc { facts.add(" · UTC") }
+  name = if record.sensor.is_empty() { "Temperature" } else { record.sensor[..] }
+  ui.styled_text([Run { text: name, style: palette.strong }, Run { text: facts }], wraps: false)
+}
+
+fn show_totals(found: Survey) {
+  cycles =
+    "{found.full_cycles.with_commas()} full + {found.half_cycles().with_commas()} half cycles"
+  ui.styled_text(
+    [
+      Run { text: "Wear {labels.percent(found.wear)} of life", style: palette.strong },
+      Run { text: " · {cycles} · noise < {degrees.exact(found.threshold)}°" },
+    ],
+    wraps: false,
+  )
 }

@@ -27,10 +27,13 @@ fn main() {
   }
 
   io.save("pack.csv", "t,cell\n0,20\n60,60\n120,40\n180,50\n240,10\n")
-  :started(child) = exec.start("{program} pack.csv", options) else panic("it didn't start")
+  io.save("life.csv", "10,10000\n100,100\n")
+  :started(child) = exec.start("{program} pack.csv life.csv", options) else panic("it didn't start")
   terminal = Exec.stream(child, :input) else panic("it has no terminal")
   var screen = tui.Pane.new(80, 24, 0)
-  wait_for(terminal, edit screen, "5 samples")
+  wait_for(terminal, edit screen, "1 full + 2 half cycles · noise < 0.5°")
+  terminal.add(">".bytes)
+  wait_for(terminal, edit screen, "noise < 1°")
   terminal.add("q".bytes)
 
   // Read to the end, since it can't end while the terminal's buffer is full.

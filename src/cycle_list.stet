@@ -1,0 +1,102 @@
+// The list of cycles, and the lines that describe the selected one.
+import extra/term_ui as ui
+import extra/tui { Run }
+import ./explorer { Explorer }
+import ./labels
+import ./palette
+import ./rainflow { Cycle }
+import ./recording { Recording }
+
+table Column | title: Str | align: ui.Align {
+  rank       | "#"        | :right
+  swing      | "Swing"    | :right
+  kind       | "Cycle"    | :left
+  wear       | "Wear"     | :right
+  starts     | "Starts"   | :left
+}
+
+// Draws the list, which handles the keys that move up and down it.
+pub fn show(edit app: Explorer) {
+  if app.survey.listed.is_empty() {
+    return ui.text("No swing reaches the noise threshold.", style: palette.muted, width: :fill)
+  }
+
+  columns = Column.all.map(column => ui.TableColumn {
+    title: column.title,
+    width: if column is :starts { :fill } else { :fit },
+    align: column.align,
+  })
+
+  position = ui.table_list(
+    "cycles",
+    columns,
+    app.survey.listed.size,
+    app.selected,
+    (row, column) => { show_cell(app, row, Column.all[column]) },
+  )
+  app.select(position)
+}
+
+fn show_cell(app: Explorer, row: Size, column: Column) {
+  item = app.survey.listed[row]
+  cycle = item.cycle
+  is_heating = app.record.rises(cycle.start, cycle.end)
+  text = match column {
+    :rank => "{row + 1}"
+    :swing => labels.swing(cycle.swing)
+    :kind => "{if is_heating { "▲" } else { "▼" }} {if cycle.is_full() { "full" } else { "half" }}"
+    :wear => "{if app.joint.covers(cycle.swing) { "" } else { "~" }}{labels.percent(item.wear)}"
+    :starts => labels.moment(app.record.clock, app.record.times[cycle.start])
+  }
+
+  style = if column is :kind and row != app.selected {
+    palette.direction(is_heating)
+  } else {
+    palette.plain
+  }
+
+  ui.label(text, style: style, align: column.align)
+}
+
+// Always takes two rows, so that the chart doesn't move when the list is empty.
+pub fn show_details(app: Explorer) {
+  ui.column(height: :fixed(2), () => {
+    item = app.selection() else return
+    ui.styled_text(
+      [
+        Run { text: "#{app.selected + 1} ", style: palette.selected },
+        Run { text: "{describe(app.record.value, item.cycle)} · {describe_life(app, item.cycle)}" },
+      ],
+      wraps: false,
+    )
+    ui.styled_text(
+      [
+        Run { text: "[ ", style: palette.selected },
+        Run { text: "{describe_sample(app.record.value, item.cycle.start)}   " },
+        Run { text: "] ", style: palette.selected },
+        Run { text: describe_sample(app.record.value, item.cycle.end) },
+      ],
+      wraps: false,
+    )
+  })
+}
+
+fn describe(record: Recording, cycle: Cycle) -> Text {
+  verb = if record.rises(cycle.start, cycle.end) { "Heats" } else { "Cools" }
+  length = labels.duration(record.times[cycle.last()] - record.times[cycle.start])
+  outcome = if cycle.is_full() { "and closes in {length}" } else { "in {length}, never closes" }
+  "{verb} {labels.swing(cycle.swing)} {outcome}"
+}
+
+fn describe_life(app: Explorer, cycle: Cycle) -> Text {
+  cycles = labels.figures(1.0 / app.joint.wear(cycle.swing))
+  if app.joint.covers(cycle.swing) {
+    "life {cycles} cycles"
+  } else {
+    "life ~{cycles} (extrapolated)"
+  }
+}
+
+pub fn describe_sample(record: Recording, sample: Size) -> Text {
+  "{labels.temperature(record.temperatures[sample])} at {labels.moment(record.clock, record.times[sample])}"
+}

@@ -1,0 +1,38 @@
+import ./samples { explore, nested }
+import ./screens { down, lines_after, shows }
+
+test "the top of the screen sums up the record" {
+  lines = lines_after(explore(nested))
+  expect lines[0].starts_with("cell · 10 samples over 9m 0s")
+  expect lines[1] == "Wear 0.440% of life · 3 full + 2 half cycles · noise < 0°"
+}
+
+test "the cycles are listed by wear, and extrapolated wear is marked" {
+  lines = lines_after(explore(nested))
+  first =
+    lines.find_where(line => line.starts_with("# Swing Cycle Wear Starts")) else panic("no list")
+  for at, row in [
+    "1 80.00° ▲ half 0.320% 0d 00:00:00",
+    "2 30.00° ▼ full 0.0900% 0d 00:01:00",
+    "3 20.00° ▼ half 0.0200% 0d 00:08:00",
+    "4 10.00° ▲ full 0.0100% 0d 00:02:00",
+    "5 1.00° ▲ full ~1.0e-4% 0d 00:04:00",
+  ] {
+    expect lines[first + 1 + at].starts_with(row)
+  }
+}
+
+test "the selected cycle is described by the moments that made it" {
+  lines = lines_after(explore(nested), down)
+  expect lines.has("#2 Cools 30.00° and closes in 6m 0s · life 1,111 cycles")
+  expect lines.has("[ 60.00° at 0d 00:01:00 ] 30.00° at 0d 00:06:00")
+  expect shows(lines_after(explore(nested)), "#1 Heats 80.00° in 8m 0s, never closes")
+  expect shows(lines_after(explore(nested), down.repeat(9)), "life ~1,000,000 (extrapolated)")
+}
+
+test "the threshold's keys change the totals" {
+  expect lines_after(explore(nested, 10), ">")[1]
+    == "Wear 0.430% of life · 1 full + 2 half cycles · noise < 20°"
+  expect lines_after(explore(nested, 10), "><")[1].contains("2 full + 2 half")
+  expect shows(lines_after(explore(nested, 50), ">"), "No swing reaches the noise threshold.")
+}
