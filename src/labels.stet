@@ -19,6 +19,12 @@ pub fn swing(value: Swing) -> Text {
 // Writes a share as a percentage, to three figures.
 pub fn percent(share: F64) -> Text { "{figures(share * 100.0)}%" }
 
+// Writes a part of a total as a whole percentage, or nothing if the part is 0.
+pub fn share_of(part: F64, total: F64) -> Text {
+  if part == 0.0 { return "" }
+  if part < total / 100.0 { "<1%" } else { "{(part / total * 100.0).to_fixed(0)}%" }
+}
+
 // Writes a number that isn't negative to three figures, or to the nearest whole one if it has more.
 pub fn figures(value: F64) -> Text {
   // Scaling anything smaller would overflow.

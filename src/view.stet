@@ -4,6 +4,7 @@ import extra/tui { Run }
 import ./cycle_list
 import ./degrees
 import ./explorer { Explorer }
+import ./histogram_view
 import ./labels
 import ./palette
 import ./recording { Recording }
@@ -13,10 +14,19 @@ import ./survey { Survey }
 pub fn show(edit app: Explorer) {
   show_title(app.record.value)
   show_totals(app.survey.value)
-  cycle_list.show(edit app)
+  show_tables(edit app)
   cycle_list.show_details(app)
   ui.label("< > noise  q quit", style: palette.muted)
   handle_keys(edit app)
+}
+
+fn show_tables(edit app: Explorer) {
+  ui.row(gap: 2, () => {
+    cycle_list.show(edit app)
+    ui.canvas(width: :percent(42), (edit frame) => {
+      histogram_view.draw(edit frame, app.survey.value, app.selection())
+    })
+  })
 }
 
 fn handle_keys(edit app: Explorer) {

@@ -1,0 +1,42 @@
+import ./samples { explore, nested }
+
+type Level = Int where -40 <= it <= 85
+type Rows = Int where 2 <= it <= 30
+
+// Returns the words on each row that's drawn.
+fn drawn(found: Survey, rows: Int) -> List<List<Text>> {
+  var frame = Frame.new((40, rows))
+  draw(edit frame, found, none)
+  frame.text()
+    .lines()
+    .filter(line => not line.is_blank())
+    .map(line => line.words().map(word => Text(word)))
+}
+
+test "each bin has its counts, its share of the wear and a bar" {
+  expect drawn(explore(nested).survey.value, 5).map(words => words.join(" ")) == [
+    "Swing °C Full Half Wear",
+    "0–25 2 1 7% ████████████████",
+    "25–50 1 0 20% █████▍",
+    "50–75 0 0",
+    "75–100 0 1 73% █████▍",
+  ]
+}
+
+test "the numbers on the screen match the listed cycles" (
+  levels: List<Level>,
+  threshold: u8,
+  rows: Rows,
+) {
+  found = explore([0, 85] + levels.map(level => Int(level)), degrees.Swing(threshold % 50)).survey
+  var total = 0
+  for words in drawn(found.value, rows)[1..] {
+    bounds = words[0].split_text("–").map(bound => degrees.parse_swing(bound) else panic("a bound"))
+    inside = found.listed.filter(item => bounds[0] <= item.cycle.swing < bounds[1])
+    expect words[1].to_int() == inside.count(item => item.cycle.is_full())
+    expect words[2].to_int() == inside.count(item => not item.cycle.is_full())
+    total += inside.size
+  }
+
+  expect total == found.listed.size
+}
