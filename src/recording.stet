@@ -112,3 +112,16 @@ fn Reader.read_time(edit self, line: Size, text: Str) -> Time {
 pub fn Recording.rises(self, from: Size, to: Size) -> Bool {
   @temperatures[from] < @temperatures[to]
 }
+
+// Returns the first sample that's at or after a time, or the number of samples if there's none.
+pub fn Recording.sample_from(self, time: Time) -> Size {
+  @times.partition_point(other => other < time)
+}
+
+// Returns the temperature at a time in the record, on a straight line between its samples.
+pub fn Recording.temperature_at(self, time: Time) -> F64 {
+  after = @sample_from(time)
+  if @times[after] == time { return F64(@temperatures[after]) }
+  share = F64(time - @times[after - 1]) / F64(@times[after] - @times[after - 1])
+  F64(@temperatures[after - 1]) + share * F64(@temperatures[after] - @temperatures[after - 1])
+}

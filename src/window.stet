@@ -41,6 +41,21 @@ pub fn Window.end(self) -> Time { @start() + @width }
 
 pub fn Window.shows(self, time: Time) -> Bool { @start() <= time <= @end() }
 
+// Returns which of `count` equal slices of the window a time is in. That's -1 for a time before the
+// window, and `count` for one after it.
+pub fn Window.slice_of(self, time: Time, count: Size) -> Int {
+  if time < @start() { return -1 }
+  if time > @end() { return count }
+  min((time - @start()).mul_div(count, @width, :down) else panic("it's at most count"), count - 1)
+}
+
+// Returns the first time in a slice, or the window's end for the slice after the last.
+pub fn Window.slice_start(self, slice: Size, count: Size) -> Time {
+  require slice <= count and count > 0
+
+  @start() + (@width.mul_div(slice, count, :up) else panic("it's at most the width"))
+}
+
 pub fn Window.zoom_in(edit self) { @resize(@width / 2) }
 
 pub fn Window.zoom_out(edit self) { @resize(@width * 2) }

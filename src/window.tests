@@ -52,3 +52,11 @@ test "it stays in the record, and shows the cursor and what it frames" (moves: L
     expect 0 <= window.start() < window.end() <= 255 and window.shows(window.cursor)
   }
 }
+
+test "a time is in the slice that starts at or before it" {
+  window = Window.new([100, 200])
+  time = each(100..200)
+  slice = window.slice_of(time, 7)
+  expect window.slice_start(slice, 7) <= time < window.slice_start(slice + 1, 7)
+  expect [99, 200, 201].map(edge => window.slice_of(edge, 7)) == [-1, 6, 7]
+}
