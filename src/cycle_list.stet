@@ -97,6 +97,6 @@ fn describe_life(app: Explorer, cycle: Cycle) -> Text {
   }
 }
 
-pub fn describe_sample(record: Recording, sample: Size) -> Text {
-  "{labels.temperature(record.temperatures[sample])} at {labels.moment(record.clock, record.times[sample])}"
+fn describe_sample(record: Recording, sample: Size) -> Text {
+  "{labels.temperature(F64(record.temperatures[sample]))} at {labels.moment(record.clock, record.times[sample])}"
 }

@@ -1,7 +1,7 @@
 // How numbers and times are written on the screen.
 import time
 import ./clock { Clock, Time }
-import ./degrees { Degrees, Swing }
+import ./degrees { Swing }
 
 // Times are in microseconds.
 pub const second = 1_000_000
@@ -9,11 +9,11 @@ pub const minute = 60 * second
 pub const hour = 60 * minute
 pub const day = 24 * hour
 
-pub fn temperature(value: Degrees) -> Text { "{F64(value).to_fixed(2)}°" }
+pub fn temperature(value: F64) -> Text { "{value.to_fixed(2)}°" }
 
 // Rounds down, so that a swing never appears to belong in the histogram's next bin.
 pub fn swing(value: Swing) -> Text {
-  if value < 0.1 { "{degrees.exact(value)}°" } else { temperature(value - value % 0.01) }
+  if value < 0.1 { "{degrees.exact(value)}°" } else { temperature(F64(value - value % 0.01)) }
 }
 
 // Writes a share as a percentage, to three figures.

@@ -42,6 +42,14 @@ fn Plot.dot_of(self, temperature: F64) -> Int {
 
 pub fn Plot.row_of(self, temperature: F64) -> Int { @dot_of(temperature) / 4 }
 
+// Returns a temperature that's drawn on this row: the extreme at the top and at the bottom, and
+// elsewhere the one in the row's middle.
+pub fn Plot.temperature_of(self, row: Size) -> F64 {
+  if row == 0 { return @high }
+  if row == @rows - 1 { return @low }
+  @high - (@high - @low) * (F64(row * 4) + 1.5) / F64(@rows * 4 - 1)
+}
+
 // The bit in a braille character for each dot of its left and right sides.
 const dot_bits: [[u32; 4]; 2] = [[0x01, 0x02, 0x04, 0x40], [0x08, 0x10, 0x20, 0x80]]
 

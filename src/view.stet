@@ -1,6 +1,7 @@
 // The screen's layout, and what each key does.
 import extra/term_ui as ui
 import extra/tui { Run }
+import ./chart
 import ./cycle_list
 import ./degrees
 import ./explorer { Explorer }
@@ -14,14 +15,19 @@ import ./survey { Survey }
 pub fn show(edit app: Explorer) {
   show_title(app.record.value)
   show_totals(app.survey.value)
+  ui.canvas((edit frame) => chart.draw(edit frame, app))
+  show_position(app)
   show_tables(edit app)
   cycle_list.show_details(app)
-  ui.label("< > noise  q quit", style: palette.muted)
+  ui.label(
+    "n p next worst  [ ] its ends  + - zoom  ← → pan  < > noise  q quit",
+    style: palette.muted,
+  )
   handle_keys(edit app)
 }
 
 fn show_tables(edit app: Explorer) {
-  ui.row(gap: 2, () => {
+  ui.row(height: :percent(30), gap: 2, () => {
     cycle_list.show(edit app)
     ui.canvas(width: :percent(42), (edit frame) => {
       histogram_view.draw(edit frame, app.survey.value, app.selection())
@@ -30,6 +36,24 @@ fn show_tables(edit app: Explorer) {
 }
 
 fn handle_keys(edit app: Explorer) {
+  if is_typed("n") { app.visit(app.selected + 1) }
+  if is_typed("p") { app.visit(app.selected - 1) }
+  if ui.is_pressed(:enter) { app.visit(app.selected) }
+  for rank in 1..=9 {
+    if is_typed("{rank}") { app.visit(rank - 1) }
+  }
+
+  if is_typed("[") { app.jump_to(:start) }
+  if is_typed("]") { app.jump_to(:end) }
+
+  if is_typed("+=") { app.window.zoom_in() }
+  if is_typed("-_") { app.window.zoom_out() }
+  if is_typed("0") { app.window.show_all() }
+  if ui.is_pressed(:left) or is_typed("h") { app.window.pan(:earlier, :short) }
+  if ui.is_pressed(:right) or is_typed("l") { app.window.pan(:later, :short) }
+  if ui.is_pressed(:left, mods: :shift) or is_typed("H") { app.window.pan(:earlier, :long) }
+  if ui.is_pressed(:right, mods: :shift) or is_typed("L") { app.window.pan(:later, :long) }
+
   if is_typed("<") { app.lower_threshold() }
   if is_typed(">") { app.raise_threshold() }
   if is_typed("q") { ui.quit() }
@@ -57,4 +81,10 @@ fn show_totals(found: Survey) {
     ],
     wraps: false,
   )
+}
+
+fn show_position(app: Explorer) {
+  (record, at) = (app.record, app.window.cursor)
+  cursor = "{labels.temperature(record.temperature_at(at))} at {labels.moment(record.clock, at)}"
+  ui.label("Cursor {cursor} · {labels.duration(app.window.width)} in view")
 }

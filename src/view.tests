@@ -1,5 +1,5 @@
 import ./samples { explore, nested }
-import ./screens { down, lines_after, shows }
+import ./screens { down, lines_after, press, shows }
 
 test "the top of the screen sums up the record" {
   lines = lines_after(explore(nested))
@@ -35,4 +35,28 @@ test "the threshold's keys change the totals" {
     == "Wear 0.430% of life · 1 full + 2 half cycles · noise < 20°"
   expect lines_after(explore(nested, 10), "><")[1].contains("2 full + 2 half")
   expect shows(lines_after(explore(nested, 50), ">"), "No swing reaches the noise threshold.")
+}
+
+test "a digit visits that rank, and the brackets jump to its ends" {
+  expect shows(lines_after(explore(nested), "4["), "Cursor 40.00° at 0d 00:02:00 · 6m 0s in view")
+  expect shows(lines_after(explore(nested), "4]"), "Cursor 50.00° at 0d 00:03:00")
+  expect shows(lines_after(explore(nested), "nnp]"), "Cursor 30.00° at 0d 00:06:00")
+  expect shows(lines_after(explore(nested), "{down}{down}\r["), "Cursor 80.00° at 0d 00:08:00")
+  expect shows(lines_after(explore(nested), "5[0"), "Cursor 45.00° at 0d 00:04:00 · 9m 0s in view")
+}
+
+test "after a jump, that end is marked on the chart at any zoom" {
+  (rank, mark, zoom) = (each(1..=5), each("[", "]"), each("", "+++", "--"))
+  var app = explore(nested)
+  expect ui.highlighted_text(press(edit app, "{rank}{zoom}{mark}")).contains(mark)
+}
+
+type Move = Int where 0 <= it <= 6
+
+test "panning and zooming change neither the totals, the list nor the histogram" (
+  moves: List<Move>,
+) {
+  before = lines_after(explore(nested))
+  after = lines_after(explore(nested), moves.map(move => "+-0hlHL"[move..move + 1]).join(""))
+  expect after[1] == before[1] and after.last_items(10) == before.last_items(10)
 }
