@@ -2,6 +2,7 @@
 import extra/tui { Frame, Style }
 import ./explorer { Explorer }
 import ./labels
+import ./lanes
 import ./palette
 import ./plot { Plot }
 import ./time_axis
@@ -9,18 +10,24 @@ import ./time_axis
 // The columns on the left that hold the temperature scale.
 const scale_width = 9
 
+// From the top, the frame has the trace, the lanes of cycles, the time axis and a line of status.
 pub fn draw(edit frame: Frame, app: Explorer) {
-  (columns, rows) = (frame.columns - scale_width, frame.rows - 1)
+  lane_count = max(frame.rows / 4, 1)
+  (columns, rows) = (frame.columns - scale_width, frame.rows - lane_count - 2)
   if columns < 1 or rows < 1 { return }
 
   plot = Plot.new(app.record.value, app.window, columns, rows)
+  layout = lanes.lay_out(app, lane_count)
   var area = Frame.new((columns, frame.rows))
-  draw_cursor(edit area, app, rows)
+  draw_cursor(edit area, app, rows + lane_count)
   draw_trace(edit area, app, plot, rows)
   draw_ends(edit area, app, plot)
-  time_axis.draw(edit area, rows, app.record.clock, app.window)
+  for bar in layout.bars { draw_bar(edit area, app, bar.position, rows + bar.lane) }
+  time_axis.draw(edit area, rows + lane_count, app.record.clock, app.window)
+
   frame.put_frame(scale_width, 0, area)
-  draw_scale(edit frame, plot, rows)
+  draw_scale(edit frame, plot, rows, lane_count)
+  frame.put(0, frame.rows - 1, status(app, layout), palette.plain)
 }
 
 fn column_of(app: Explorer, sample: Size, area: Frame) -> Int {
@@ -61,12 +68,41 @@ fn draw_ends(edit area: Frame, app: Explorer, plot: Plot) {
   }
 }
 
-fn draw_scale(edit frame: Frame, plot: Plot, rows: Size) {
-  for row in 0..rows {
-    is_marked = row == 0 or row == rows - 1 or (row % 3 == 0 and row < rows - 2)
-    label = if is_marked { "{labels.temperature(plot.temperature_of(row))}┤" } else { "│" }
+// A bar is solid from a cycle's start to its end, and dotted from there until it closes.
+fn draw_bar(edit area: Frame, app: Explorer, position: Size, row: Int) {
+  cycle = app.survey.listed[position].cycle
+  is_heating = app.record.rises(cycle.start, cycle.end)
+  style = if position == app.selected { palette.selected } else { palette.direction(is_heating) }
+  (start, end) = (column_of(app, cycle.start, area), column_of(app, cycle.end, area))
+  area.put(end, row, "┄".repeat(column_of(app, cycle.last(), area) - end), style)
+  area.put(start, row, (if cycle.is_full() { "━" } else { "─" }).repeat(end - start), style)
+  area.put(start, row, if is_heating { "▼" } else { "▲" }, style)
+  area.put(end, row, if is_heating { "▲" } else { "▼" }, style)
+
+  size = labels.swing(cycle.swing)
+  room = min(end, area.columns) - max(start + 1, 0) - size.char_count()
+  if room >= 2 { area.put(max(start + 1, 0) + room / 2, row, size, style) }
+}
+
+fn draw_scale(edit frame: Frame, plot: Plot, rows: Size, lane_count: Size) {
+  for row in 0..rows + lane_count {
+    label = if row == 0 or row == rows - 1 or (row % 3 == 0 and row < rows - 2) {
+      "{labels.temperature(plot.temperature_of(row))}┤"
+    } else if row == rows {
+      "cycles │"
+    } else {
+      "│"
+    }
+
     frame.put(0, row, label.pad_start(scale_width), palette.muted)
   }
 
-  frame.put(scale_width - 1, rows, "└", palette.muted)
+  frame.put(scale_width - 1, rows + lane_count, "└", palette.muted)
+}
+
+fn status(app: Explorer, layout: lanes.Layout) -> Text {
+  (record, at) = (app.record, app.window.cursor)
+  cursor = "{labels.temperature(record.temperature_at(at))} at {labels.moment(record.clock, at)}"
+  more = if layout.hidden == 0 { "" } else { " · zoom for {layout.hidden.with_commas()} more" }
+  "Cursor {cursor} · {labels.duration(app.window.width)} in view{more}"
 }

@@ -45,6 +45,13 @@ pub fn Explorer.visit(edit self, position: Int) {
   @window.frame(@record.times[item.cycle.start], @record.times[item.cycle.last()])
 }
 
+// A cycle stands out once it lasts for this fraction of the window, or some 2 of 80 columns.
+const visible_fraction = 32
+
+pub fn Explorer.stands_out(self, cycle: Cycle) -> Bool {
+  @record.times[cycle.last()] - @record.times[cycle.start] >= @window.width / visible_fraction
+}
+
 pub type End = start | end
 
 pub fn sample_at(cycle: Cycle, which: End) -> Size {

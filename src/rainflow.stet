@@ -12,6 +12,9 @@ pub fn Cycle.is_full(self) -> Bool { @closes_at is not none }
 // The last sample that's part of the cycle.
 pub fn Cycle.last(self) -> Size { @closes_at else @end }
 
+// Returns true if `inner` was lifted out of this cycle, directly or not.
+pub fn Cycle.encloses(self, inner: Cycle) -> Bool { @start < inner.start < @last() }
+
 // Returns every cycle in the record: the full ones as they close, and then the halves.
 pub fn count(values: [Temperature]) -> List<Cycle> {
   var cycles = List<Cycle>()

@@ -16,7 +16,6 @@ pub fn show(edit app: Explorer) {
   show_title(app.record.value)
   show_totals(app.survey.value)
   ui.canvas((edit frame) => chart.draw(edit frame, app))
-  show_position(app)
   show_tables(edit app)
   cycle_list.show_details(app)
   ui.label(
@@ -81,10 +80,4 @@ fn show_totals(found: Survey) {
     ],
     wraps: false,
   )
-}
-
-fn show_position(app: Explorer) {
-  (record, at) = (app.record, app.window.cursor)
-  cursor = "{labels.temperature(record.temperature_at(at))} at {labels.moment(record.clock, at)}"
-  ui.label("Cursor {cursor} · {labels.duration(app.window.width)} in view")
 }

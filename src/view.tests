@@ -60,3 +60,14 @@ test "panning and zooming change neither the totals, the list nor the histogram"
   after = lines_after(explore(nested), moves.map(move => "+-0hlHL"[move..move + 1]).join(""))
   expect after[1] == before[1] and after.last_items(10) == before.last_items(10)
 }
+
+test "the cycles are drawn under the trace, and the rest are counted" {
+  lines = lines_after(explore(nested))
+  expect lines.any(
+    line => line.contains("▼─") and line.contains("─80.00°─") and line.contains("─▼")
+  )
+  expect lines.any(
+    line => line.contains("▲━") and line.contains("━30.00°━") and line.contains("▼┄")
+  )
+  expect shows(lines, "in view · zoom for 1 more")
+}

@@ -1,0 +1,49 @@
+// Chooses the cycles to draw at this zoom, and puts each in a lane below those that it interrupts.
+import ./explorer { Explorer }
+import ./rainflow { Cycle }
+
+// `position` is the cycle's place in the list.
+pub data Bar { position: Size, lane: Size }
+
+// `hidden` counts the cycles that have a peak or a valley in the window, but no bar.
+pub data Layout { bars: List<Bar>, hidden: Size }
+
+data Candidate { position: Size, cycle: Cycle }
+
+pub fn lay_out(app: Explorer, lane_count: Size) -> Layout {
+  first = app.record.sample_from(app.window.start())
+  past = app.record.times.partition_point(time => time <= app.window.end())
+  var candidates = List<Candidate>(), in_view = 0
+  for position, item in app.survey.listed {
+    if first <= item.cycle.start < past or first <= item.cycle.end < past {
+      in_view += 1
+      if app.stands_out(item.cycle) { candidates.push(Candidate { position, cycle: item.cycle }) }
+    }
+  }
+
+  candidates.sort_by(candidate => candidate.cycle.start)
+  make_room_for(app.selected, edit candidates, lane_count)
+  bars = nest(candidates).filter(bar => bar.lane < lane_count)
+  Layout { hidden: in_view - bars.size, bars }
+}
+
+// Drops the outermost cycles around the selected one, if they'd push it below the last lane.
+fn make_room_for(selected: Size, edit candidates: List<Candidate>, lane_count: Size) {
+  inner = candidates.first_where(candidate => candidate.position == selected)?.cycle else return
+  around = candidates.filter(candidate => candidate.cycle.encloses(inner))
+  if around.size < lane_count { return }
+  last_dropped = around[around.size - lane_count].cycle.start
+  candidates.retain(other => other.cycle.start > last_dropped or not other.cycle.encloses(inner))
+}
+
+// The candidates have to be in order of their starts.
+fn nest(candidates: [Candidate]) -> List<Bar> {
+  var around = List<Cycle>(), bars = List<Bar>()
+  for candidate in candidates {
+    while around.last() is some(outer) and not outer.encloses(candidate.cycle) { _ = around.pop() }
+    bars.push(Bar { position: candidate.position, lane: around.size })
+    around.push(candidate.cycle)
+  }
+
+  bars
+}

@@ -1,0 +1,46 @@
+import ./samples { explore, nested }
+
+type Level = Int where 0 <= it <= 30
+
+// Returns the swing and the lane of each bar, from left to right.
+fn drawn(app: Explorer, lane_count: Size) -> List<(Int, Size)> {
+  lay_out(app, lane_count).bars
+    .map(bar => (app.survey.listed[bar.position].cycle.swing.to_int(:down), bar.lane))
+}
+
+test "each cycle is one lane below the one that it interrupts" {
+  expect drawn(explore(nested), 4) == [(80, 0), (30, 1), (10, 2), (1, 3), (20, 0)]
+}
+
+test "cycles that are too deep are counted as hidden, unless they're selected" {
+  var app = explore(nested)
+  expect drawn(app, 2) == [(80, 0), (30, 1), (20, 0)] and lay_out(app, 2).hidden == 2
+  app.select(4)
+  expect drawn(app, 2) == [(10, 0), (1, 1), (20, 0)] and lay_out(app, 2).hidden == 2
+}
+
+test "zooming in uncovers a brief cycle" {
+  var values = List.filled_by(401, minute => minute * 2)
+  values[201] -= 3
+  var app = explore(values)
+  expect drawn(app, 3) == [(800, 0)] and lay_out(app, 3).hidden == 1
+  for _ in 0..3 { app.window.zoom_in() }
+  expect drawn(app, 3) == [(1, 0)] and lay_out(app, 3).hidden == 0
+}
+
+test "zooming in on its start uncovers any cycle" (levels: List<Level>) {
+  var app = explore([0, 1] + levels.map(level => Int(level)))
+  for _ in 0..20 { app.window.zoom_in() }
+  for position, item in copy app.survey.listed {
+    app.window.jump_to(app.record.times[item.cycle.start])
+    expect lay_out(app, 5).bars.any(bar => bar.position == position)
+  }
+}
+
+test "a cycle that's visited has a bar, even with one lane" (levels: List<Level>) {
+  var app = explore([0, 1] + levels.map(level => Int(level)))
+  for position in 0..app.survey.listed.size {
+    app.visit(position)
+    expect lay_out(app, 1).bars.any(bar => bar.position == position)
+  }
+}
