@@ -4,7 +4,7 @@ import ./life { LifeTable }
 import ./rainflow { Cycle }
 import ./recording { Recording }
 import ./survey { Rated, Survey }
-import ./window { Window }
+import ./window { Direction, Window }
 
 // The state is copied for each key, so its large parts are Frozen.
 pub type Explorer {
@@ -65,6 +65,42 @@ pub fn sample_at(cycle: Cycle, which: End) -> Size {
 pub fn Explorer.jump_to(edit self, which: End) {
   item = @selection() else return
   @window.jump_to(@record.times[sample_at(item.cycle, which)])
+}
+
+// Moves the cursor to the next peak or valley of a cycle that stands out, and selects that cycle.
+// Where two half cycles meet, it selects the one with more wear.
+pub fn Explorer.step(edit self, direction: Direction) {
+  var nearest: Stop? = none
+  for position, item in @survey.listed {
+    if not @stands_out(item.cycle) { continue }
+    for sample in [item.cycle.start, item.cycle.end] {
+      offset = @record.times[sample] - @window.cursor
+      distance = if direction is :later { offset } else { -offset }
+      is_nearer = if nearest is some(stop) { distance < stop.distance } else { true }
+      if distance > 0 and is_nearer { nearest = Stop { position, sample, distance } }
+    }
+  }
+
+  stop = nearest else return
+  @selected = stop.position
+  @window.jump_to(@record.times[stop.sample])
+}
+
+data Stop { position: Size, sample: Size, distance: Int }
+
+// Visits the cycle with the greatest wear of those inside the selected one.
+pub fn Explorer.visit_inner(edit self) {
+  outer = @selection()?.cycle else return
+  position = @survey.listed.find_where(item => outer.encloses(item.cycle)) else return
+  @visit(position)
+}
+
+// Visits the cycle that the selected one interrupts. Of those around it, that one starts last.
+pub fn Explorer.visit_outer(edit self) {
+  inner = @selection()?.cycle else return
+  position =
+    @survey.listed.find_max_by(item => (item.cycle.encloses(inner), item.cycle.start)) else return
+  if @survey.listed[position].cycle.encloses(inner) { @visit(position) }
 }
 
 // The thresholds that the keys step through. The command line can give any other.

@@ -50,3 +50,48 @@ test "with no cycles, nothing is selected and nothing moves" {
   app.raise_threshold()
   expect app.selection() is none and app.window == before
 }
+
+test "going in and out follows the nesting, and stops at each end of it" {
+  var app = samples.explore(samples.nested)
+  for swing in [30, 10, 1, 1] {
+    app.visit_inner()
+    expect selected_swing(app) == Swing(swing)
+  }
+
+  for swing in [10, 30, 80, 80] {
+    app.visit_outer()
+    expect selected_swing(app) == Swing(swing)
+  }
+}
+
+test "stepping goes from moment to moment, and selects the cycle that each one made" {
+  var app = samples.explore(samples.nested)
+  app.jump_to(:start)
+  for (minutes, swing) in [
+    (1, 30),
+    (2, 10),
+    (3, 10),
+    (4, 1),
+    (5, 1),
+    (6, 30),
+    (8, 80),
+    (9, 20),
+    (9, 20),
+  ] {
+    app.step(:later)
+    expect app.window.cursor == minutes * minute and selected_swing(app) == Swing(swing)
+  }
+
+  app.step(:earlier)
+  expect app.window.cursor == 8 * minute
+}
+
+test "stepping passes over a cycle that's too brief for this zoom" {
+  var values = List.filled_by(401, at => at * 2)
+  values[211] -= 3
+  var far = samples.explore(values), near = copy far
+  far.step(:later)
+  for _ in 0..3 { near.window.zoom_in() }
+  near.step(:later)
+  expect far.window.cursor == 400 * minute and near.window.cursor == 210 * minute
+}

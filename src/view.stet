@@ -42,6 +42,10 @@ fn handle_keys(edit app: Explorer) {
     if is_typed("{rank}") { app.visit(rank - 1) }
   }
 
+  if is_typed("i") { app.visit_inner() }
+  if is_typed("o") { app.visit_outer() }
+  if is_typed(",") { app.step(:earlier) }
+  if is_typed(".") { app.step(:later) }
   if is_typed("[") { app.jump_to(:start) }
   if is_typed("]") { app.jump_to(:end) }
 

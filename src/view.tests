@@ -71,3 +71,8 @@ test "the cycles are drawn under the trace, and the rest are counted" {
   )
   expect shows(lines, "in view · zoom for 1 more")
 }
+
+test "keys lead from a cycle to those in and around it, and from a moment to its cycle" {
+  expect shows(lines_after(explore(nested), "iiio"), "#4 Heats 10.00°")
+  expect shows(lines_after(explore(nested), "[...,"), "#4 Heats 10.00°")
+}
