@@ -17,6 +17,7 @@ pub type Explorer {
   pub readonly selected: Size,
   // Panning and zooming are methods of the window, which can't reach the cycles.
   pub window: Window,
+  pub shows_help: Bool = false,
 }
 
 pub fn Explorer.new(take record: Recording, take joint: LifeTable, threshold: Swing) -> Explorer {

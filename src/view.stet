@@ -5,24 +5,45 @@ import ./chart
 import ./cycle_list
 import ./degrees
 import ./explorer { Explorer }
+import ./help
 import ./histogram_view
 import ./labels
 import ./palette
 import ./recording { Recording }
 import ./survey { Survey }
+import ./window { Window }
+
+// Anything smaller would have no room for the chart, or would cut digits off the histogram.
+const min_columns = 72
+const min_rows = 18
+
+const overview_columns = 20
 
 // This runs several times for each key, so the state changes only inside a handler.
 pub fn show(edit app: Explorer) {
-  show_title(app.record.value)
+  ui.with_size((columns, rows) => {
+    if columns >= min_columns and rows >= min_rows {
+      show_screen(edit app)
+    } else {
+      ui.text("Make the terminal at least {min_columns} by {min_rows}, or press q to quit.")
+    }
+  })
+
+  handle_keys(edit app)
+  if app.shows_help { help.show(edit app.shows_help) }
+}
+
+fn show_screen(edit app: Explorer) {
+  ui.row(gap: 1, () => {
+    show_title(app.record.value)
+    show_overview(app.window)
+  })
+
   show_totals(app.survey.value)
   ui.canvas((edit frame) => chart.draw(edit frame, app))
   show_tables(edit app)
   cycle_list.show_details(app)
-  ui.label(
-    "n p next worst  [ ] its ends  + - zoom  ← → pan  < > noise  q quit",
-    style: palette.muted,
-  )
-  handle_keys(edit app)
+  ui.label(help.summary, style: palette.muted)
 }
 
 fn show_tables(edit app: Explorer) {
@@ -59,6 +80,7 @@ fn handle_keys(edit app: Explorer) {
 
   if is_typed("<") { app.lower_threshold() }
   if is_typed(">") { app.raise_threshold() }
+  if is_typed("?") { app.shows_help = true }
   if is_typed("q") { ui.quit() }
 }
 
@@ -71,7 +93,21 @@ fn show_title(record: Recording) {
   if record.missing > 0 { facts.add(" · {record.missing.with_commas()} missing") }
   if record.clock is :utc { facts.add(" · UTC") }
   name = if record.sensor.is_empty() { "Temperature" } else { record.sensor[..] }
-  ui.styled_text([Run { text: name, style: palette.strong }, Run { text: facts }], wraps: false)
+  ui.styled_text(
+    [Run { text: name, style: palette.strong }, Run { text: facts }],
+    wraps: false,
+    width: :fill,
+  )
+}
+
+// Shows where the window is in the whole record.
+fn show_overview(window: Window) {
+  var whole = window
+  whole.show_all()
+  first = whole.slice_of(window.start(), overview_columns)
+  last = whole.slice_of(window.end(), overview_columns)
+  bar = "░".repeat(first) + "█".repeat(last - first + 1) + "░".repeat(overview_columns - last - 1)
+  ui.label(bar, style: palette.muted)
 }
 
 fn show_totals(found: Survey) {

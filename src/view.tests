@@ -76,3 +76,40 @@ test "keys lead from a cycle to those in and around it, and from a moment to its
   expect shows(lines_after(explore(nested), "iiio"), "#4 Heats 10.00°")
   expect shows(lines_after(explore(nested), "[...,"), "#4 Heats 10.00°")
 }
+
+test "the overview shows where the window is" {
+  expect lines_after(explore(nested))[0].ends_with("█".repeat(20))
+  expect lines_after(explore(nested), "[+")[0].ends_with(" " + "█".repeat(11) + "░".repeat(9))
+}
+
+test "the help fits a standard terminal, and takes the keys until it's closed" {
+  lines = lines_after(explore(nested), "?n")
+  expect shows(lines, "1 to 9") and shows(lines, "Esc closes this")
+  expect shows(lines_after(explore(nested), "?n?"), "#1 Heats")
+  expect not shows(lines_after(explore(nested), "?\x1b"), "1 to 9")
+}
+
+test "a terminal that's too small says so" {
+  var app = explore(nested)
+  expect press(edit app, "", each((71, 24), (80, 17))).text().contains("at least 72 by 18")
+  screen = press(edit app, "", (72, 18)).text()
+  expect screen.contains("Cursor") and screen.contains("Swing °C") and screen.contains("q quit")
+}
+
+type Level = Int where -273 <= it <= 1_000_000
+type Columns = Int where 0 <= it <= 160
+type Rows = Int where 0 <= it <= 50
+
+const all_keys = "npio,.[]+-0hlHL<>?19\r"
+
+test "any record can be explored on any screen" (
+  levels: List<Level>,
+  choices: List<u8>,
+  columns: Columns,
+  rows: Rows,
+) {
+  var app = explore([20, 20] + levels.map(level => Int(level))), keys = ""
+  for choice in choices.first_items(30) { keys.push_char(Char(all_keys[choice % all_keys.size])) }
+  _ = press(edit app, keys, (columns, rows))
+  expect app.selection() is not none or app.survey.listed.is_empty()
+}

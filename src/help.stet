@@ -1,0 +1,36 @@
+// What the keys and the symbols mean.
+import extra/term_ui as ui
+import extra/tui { Run }
+import ./palette
+
+pub const summary = "n p by wear  [ ] its ends  + - zoom  ← → pan  < > noise  ? help  q quit"
+
+const entries = [
+  ("1 to 9", "Zoom to the cycle with that rank for wear"),
+  ("n  p", "Zoom to the next or the previous in the list"),
+  ("↑ ↓  Enter", "Select a cycle in the list, and zoom to it"),
+  ("[  ]", "Jump to the selected cycle's start or end"),
+  ("i  o", "Go in to its worst inner cycle, or out to its outer one"),
+  (",  .", "Step to the previous or the next peak or valley"),
+  ("+  -  0", "Zoom in on the cursor, out, or to the whole record"),
+  ("← →  h l", "Pan. With Shift, pan by half a screen"),
+  ("<  >", "Lower or raise the noise threshold"),
+  ("", ""),
+  ("▼━━▲┄┄", "A full cycle: valley, peak, and its way back to close"),
+  ("▲──▼", "A half cycle, which doesn't close and has half the wear"),
+  ("▲  ▼", "In the list, a cycle that heats or cools from its start"),
+  ("~", "The swing is outside the life table, so it's extrapolated"),
+]
+
+pub fn show(edit is_open: Bool) {
+  ui.dialog("help", "Help", width: :fixed(72), () => {
+    for (keys, meaning) in entries {
+      ui.styled_text([Run { text: keys.pad_end(12), style: palette.strong }, Run { text: meaning }])
+    }
+
+    ui.label("Esc closes this.", style: palette.muted, align: :right)
+    if ui.is_pressed(:escape) or ui.is_pressed(:char('?')) or ui.is_pressed(:char('q')) {
+      is_open = false
+    }
+  })
+}
