@@ -101,8 +101,7 @@ fn draw_scale(edit frame: Frame, plot: Plot, rows: Size, lane_count: Size) {
 }
 
 fn status(app: Explorer, layout: lanes.Layout) -> Text {
-  (record, at) = (app.record, app.window.cursor)
-  cursor = "{labels.temperature(record.temperature_at(at))} at {labels.moment(record.clock, at)}"
+  nearest = labels.sample(app.record.value, app.record.nearest_sample(app.window.cursor))
   more = if layout.hidden == 0 { "" } else { " · zoom for {layout.hidden.with_commas()} more" }
-  "Cursor {cursor} · {labels.duration(app.window.width)} in view{more}"
+  "Near {nearest} · {labels.duration(app.window.width)} in view{more}"
 }

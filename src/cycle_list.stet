@@ -72,9 +72,9 @@ pub fn show_details(app: Explorer) {
     ui.styled_text(
       [
         Run { text: "[ ", style: palette.selected },
-        Run { text: "{describe_sample(app.record.value, item.cycle.start)}   " },
+        Run { text: "{labels.sample(app.record.value, item.cycle.start)}   " },
         Run { text: "] ", style: palette.selected },
-        Run { text: describe_sample(app.record.value, item.cycle.end) },
+        Run { text: labels.sample(app.record.value, item.cycle.end) },
       ],
       wraps: false,
     )
@@ -84,7 +84,12 @@ pub fn show_details(app: Explorer) {
 fn describe(record: Recording, cycle: Cycle) -> Text {
   verb = if record.rises(cycle.start, cycle.end) { "Heats" } else { "Cools" }
   length = labels.duration(record.times[cycle.last()] - record.times[cycle.start])
-  outcome = if cycle.is_full() { "and closes in {length}" } else { "in {length}, never closes" }
+  outcome = if cycle.is_full() {
+    "and closes in {length}"
+  } else {
+    "in {length}, and doesn't close"
+  }
+
   "{verb} {labels.swing(cycle.swing)} {outcome}"
 }
 
@@ -95,8 +100,4 @@ fn describe_life(app: Explorer, cycle: Cycle) -> Text {
   } else {
     "life ~{cycles} (extrapolated)"
   }
-}
-
-fn describe_sample(record: Recording, sample: Size) -> Text {
-  "{labels.temperature(F64(record.temperatures[sample]))} at {labels.moment(record.clock, record.times[sample])}"
 }

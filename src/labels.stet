@@ -2,6 +2,7 @@
 import time
 import ./clock { Clock, Time }
 import ./degrees { Swing }
+import ./recording { Recording }
 
 // Times are in microseconds.
 pub const second = 1_000_000
@@ -46,6 +47,10 @@ pub fn duration(micros: Int) -> Text {
 pub fn moment(kind: Clock, at: Time) -> Text {
   if kind is :elapsed and at < 0 { return "-{moment(kind, -at)}" }
   "{date(kind, at)} {time_of_day(at)}"
+}
+
+pub fn sample(record: Recording, at: Size) -> Text {
+  "{temperature(F64(record.temperatures[at]))} at {moment(record.clock, record.times[at])}"
 }
 
 // Writes a mark on a time axis that has one at each multiple of `step`.

@@ -125,3 +125,9 @@ pub fn Recording.temperature_at(self, time: Time) -> F64 {
   share = F64(time - @times[after - 1]) / F64(@times[after] - @times[after - 1])
   F64(@temperatures[after - 1]) + share * F64(@temperatures[after] - @temperatures[after - 1])
 }
+
+// Returns the sample that's nearest to a time in the record.
+pub fn Recording.nearest_sample(self, time: Time) -> Size {
+  after = @sample_from(time)
+  if after > 0 and time - @times[after - 1] < @times[after] - time { after - 1 } else { after }
+}

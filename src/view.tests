@@ -26,7 +26,7 @@ test "the selected cycle is described by the moments that made it" {
   lines = lines_after(explore(nested), down)
   expect lines.has("#2 Cools 30.00° and closes in 6m 0s · life 1,111 cycles")
   expect lines.has("[ 60.00° at 0d 00:01:00 ] 30.00° at 0d 00:06:00")
-  expect shows(lines_after(explore(nested)), "#1 Heats 80.00° in 8m 0s, never closes")
+  expect shows(lines_after(explore(nested)), "#1 Heats 80.00° in 8m 0s, and doesn't close")
   expect shows(lines_after(explore(nested), down.repeat(9)), "life ~1,000,000 (extrapolated)")
 }
 
@@ -38,11 +38,11 @@ test "the threshold's keys change the totals" {
 }
 
 test "a digit visits that rank, and the brackets jump to its ends" {
-  expect shows(lines_after(explore(nested), "4["), "Cursor 40.00° at 0d 00:02:00 · 6m 0s in view")
-  expect shows(lines_after(explore(nested), "4]"), "Cursor 50.00° at 0d 00:03:00")
-  expect shows(lines_after(explore(nested), "nnp]"), "Cursor 30.00° at 0d 00:06:00")
-  expect shows(lines_after(explore(nested), "{down}{down}\r["), "Cursor 80.00° at 0d 00:08:00")
-  expect shows(lines_after(explore(nested), "5[0"), "Cursor 45.00° at 0d 00:04:00 · 9m 0s in view")
+  expect shows(lines_after(explore(nested), "4["), "Near 40.00° at 0d 00:02:00 · 6m 0s in view")
+  expect shows(lines_after(explore(nested), "4]"), "Near 50.00° at 0d 00:03:00")
+  expect shows(lines_after(explore(nested), "nnp]"), "Near 30.00° at 0d 00:06:00")
+  expect shows(lines_after(explore(nested), "{down}{down}\r["), "Near 80.00° at 0d 00:08:00")
+  expect shows(lines_after(explore(nested), "5[0"), "Near 45.00° at 0d 00:04:00 · 9m 0s in view")
 }
 
 test "after a jump, that end is marked on the chart at any zoom" {
@@ -93,7 +93,7 @@ test "a terminal that's too small says so" {
   var app = explore(nested)
   expect press(edit app, "", each((71, 24), (80, 17))).text().contains("at least 72 by 18")
   screen = press(edit app, "", (72, 18)).text()
-  expect screen.contains("Cursor") and screen.contains("Swing °C") and screen.contains("q quit")
+  expect screen.contains("Near") and screen.contains("Swing °C") and screen.contains("q quit")
 }
 
 type Level = Int where -273 <= it <= 1_000_000
@@ -112,4 +112,10 @@ test "any record can be explored on any screen" (
   for choice in choices.first_items(30) { keys.push_char(Char(all_keys[choice % all_keys.size])) }
   _ = press(edit app, keys, (columns, rows))
   expect app.selection() is not none or app.survey.listed.is_empty()
+}
+
+test "between samples, the cursor reads the nearer one" {
+  expect shows(lines_after(explore(nested), "[h"), "Near 0.00° at 0d 00:00:00")
+  expect shows(lines_after(explore(nested), "[l"), "Near 60.00° at 0d 00:01:00")
+  expect shows(lines_after(explore(nested), "[ll"), "Near 60.00° at 0d 00:01:00")
 }
