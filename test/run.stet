@@ -1,42 +1,12 @@
-// Types into the built program, PROGRAM, on a terminal of its own, and checks what it draws.
-//
-// Keep this to starting, a key or two and quitting. Test whole screens with a ui.Session.
-import exec
+// Starts the built program, types a few keys and quits.
 import io
-import net
-import settings
-import tasks
-import extra/tui
-
-// Plays the program's output on `screen`, which is a terminal emulator, until that shows `text`.
-fn wait_for(terminal: net.Conn, edit screen: tui.Pane, text: Str) {
-  while not screen.frame(0).text().contains(text) {
-    output = tasks.limit_waits(10s, () => terminal.next()) catch _ { none }
-    _ = screen.push(output else panic("it didn't show {text}, but {screen.frame(0).text()}"))
-  }
-}
+import ./driver
 
 fn main() {
-  program = settings.program("PROGRAM") else panic("PROGRAM isn't set")
-  options = exec.Start {
-    input: :terminal,
-    output: :terminal,
-    rows: 24,
-    columns: 80,
-    input_permit: exec.any_input(),
-  }
-
   io.save("pack.csv", "t,cell\n0,20\n60,60\n120,40\n180,50\n240,10\n")
-  io.save("life.csv", "10,10000\n100,100\n")
-  :started(child) = exec.start("{program} pack.csv life.csv", options) else panic("it didn't start")
-  terminal = Exec.stream(child, :input) else panic("it has no terminal")
-  var screen = tui.Pane.new(80, 24, 0)
-  wait_for(terminal, edit screen, "1 full + 2 half cycles · noise < 0.5°")
-  terminal.add(">".bytes)
-  wait_for(terminal, edit screen, "noise < 1°")
-  terminal.add("q".bytes)
-
-  // Read to the end, since it can't end while the terminal's buffer is full.
-  while tasks.limit_waits(10s, () => terminal.next()) is not none {}
-  if not exec.wait_for_end(child) is :exited(0) { panic("it didn't end cleanly") }
+  var program = driver.start()
+  program.expect_after("", "1 full + 2 half cycles · noise < 0.5°")
+  program.expect_after(">", "noise < 1°")
+  program.expect_after("3]", "Near 50.00° at 0d 00:03:00")
+  program.quit()
 }
