@@ -1,5 +1,7 @@
 // Rainflow counting, by the four-point method. It takes no noise threshold: every reversal is
 // counted once, and a threshold later leaves out the small cycles without disturbing the rest.
+part proofs/rainflow
+
 import ./degrees { Swing, Temperature }
 
 // `start` and `end` are the samples at the cycle's peak and valley, in the order that they came.
@@ -15,19 +17,95 @@ pub fn Cycle.last(self) -> Size { @closes_at else @end }
 // Returns true if `inner` was lifted out of this cycle, directly or not.
 pub fn Cycle.encloses(self, inner: Cycle) -> Bool { @start < inner.start < @last() }
 
+// The temperature goes from one of these samples to the other, and never beyond either.
+spec fn is_swing(values: [Temperature], from: Int, to: Int) -> Bool {
+  0 <= from < to < values.size and values[from] != values[to] and every at in from..=to {
+    values[from] <= values[at] <= values[to] or values[to] <= values[at] <= values[from]
+  }
+}
+
+// It doesn't carry on in the same direction just before `from`, or just after `to`.
+spec fn turns_at_ends(values: [Temperature], from: Int, to: Int) -> Bool {
+  0 <= from < to < values.size
+    and (from == 0 or not is_beyond(values[from - 1], values[from], values[to]))
+    and (to == values.size - 1 or not is_beyond(values[to + 1], values[to], values[from]))
+}
+
+spec fn is_beyond(value: Temperature, edge: Temperature, other_edge: Temperature) -> Bool {
+  value < edge < other_edge or value > edge > other_edge
+}
+
+spec fn distance(values: [Temperature], a: Int, b: Int) -> Int {
+  if 0 <= a < values.size and 0 <= b < values.size {
+    (values[a].units - values[b].units).abs()
+  } else {
+    0
+  }
+}
+
+// The cycle runs between a real peak and valley, and a full one gets back to where it started.
+pub spec fn is_real(values: [Temperature], cycle: Cycle) -> Bool {
+  is_swing(values, cycle.start, cycle.end)
+    and turns_at_ends(values, cycle.start, cycle.end)
+    and cycle.swing.units == distance(values, cycle.start, cycle.end)
+    and if cycle.closes_at is some(back) {
+      cycle.end < back < values.size
+        and (values[back] == values[cycle.start]
+          or is_beyond(values[back], values[cycle.start], values[cycle.end]))
+    } else {
+      true
+    }
+}
+
+// How far the temperature rises and falls in all, over the first `samples` samples.
+spec fn travel(values: [Temperature], samples: Int) -> Int {
+  if samples < 2 {
+    0
+  } else {
+    travel(values, samples - 1) + distance(values, samples - 2, samples - 1)
+  }
+}
+
+// A full cycle covers its swing twice.
+spec fn travel_of(cycle: Cycle) -> Int {
+  if cycle.closes_at is none { cycle.swing.units } else { 2 * cycle.swing.units }
+}
+
 // Returns every cycle in the record: the full ones as they close, and then the halves.
 pub fn count(values: [Temperature]) -> List<Cycle> {
+  claim every cycle in result { is_real(values, cycle) }
+
+  // No rise or fall is lost, or counted twice.
+  claim result.sum(cycle => travel_of(cycle)) == travel(values, values.size)
+
   var cycles = List<Cycle>()
 
   // The peaks and valleys that aren't paired yet, in turn. The last is only the furthest point so
   // far of the swing that's under way.
   var open = List<Size>()
   for at in 0..values.size {
+    invariant is_zigzag(values, open) and reaches(values, open, at)
+    invariant every cycle in cycles { is_real(values, cycle) }
+    invariant cycles.sum(cycle => travel_of(cycle)) + path(values, open) == travel(values, at)
+
     follow(values, edit open, at)
-    while take_closed(values, edit open) is some(cycle) { cycles.push(cycle) }
+    loop {
+      invariant is_zigzag(values, open) and reaches(values, open, at + 1)
+      invariant every cycle in cycles { is_real(values, cycle) }
+      invariant cycles.sum(cycle => travel_of(cycle)) + path(values, open) == travel(values, at + 1)
+
+      closed = take_closed(values, edit open) else break
+      cycles.push(closed)
+    }
   }
 
   for at in 1..open.size {
+    invariant every cycle in cycles { is_real(values, cycle) }
+    invariant cycles.sum(cycle => travel_of(cycle))
+        + path(values, open)
+        - path(values, open[..min(at, open.size)])
+      == travel(values, values.size)
+
     (start, end) = (open[at - 1], open[at])
     cycles.push(Cycle { start, end, closes_at: none, swing: swing_between(values, start, end) })
   }
@@ -37,6 +115,10 @@ pub fn count(values: [Temperature]) -> List<Cycle> {
 
 // Extends the swing that's under way to the sample `at`, or begins a new one if it has turned.
 fn follow(values: [Temperature], edit open: List<Size>, at: Size) {
+  proved require at < values.size and is_zigzag(values, open) and reaches(values, open, at)
+  claim is_zigzag(values, open) and reaches(values, open, at + 1)
+  claim path(values, open) == path(values, old open) + distance(values, at - 1, at)
+
   tip = open.last() else return open.push(at)
   if values[at] == values[tip] { return }
   if open.size >= 2 and (values[open[open.size - 2]] < values[tip]) == (values[tip] < values[at]) {
@@ -48,6 +130,14 @@ fn follow(values: [Temperature], edit open: List<Size>, at: Size) {
 
 // Lifts out the last swing but one, if it's no larger than the swings on both sides of it.
 fn take_closed(values: [Temperature], edit open: List<Size>) -> Cycle? {
+  proved require is_zigzag(values, open)
+  claim is_zigzag(values, open) and open.last() == (old open).last()
+  claim if result is some(cycle) {
+    is_real(values, cycle) and path(values, open) + travel_of(cycle) == path(values, old open)
+  } else {
+    open == old open
+  }
+
   [.., before, start, end, tip] = open else return none
   swing = swing_between(values, start, end)
   if swing > swing_between(values, before, start) or swing > swing_between(values, end, tip) {

@@ -1,0 +1,24 @@
+// What the proof of `count` knows about the peaks and valleys that are still open.
+part of rainflow
+
+// They begin at the first sample, and are joined by swings that rise and fall in turn.
+spec fn is_zigzag(values: [Temperature], open: [Size]) -> Bool {
+  (open.size == 0 or open[0] == 0)
+    and (every sample in open { sample < values.size })
+    and (every at in 1..open.size { is_swing(values, open[at - 1], open[at]) })
+    and every at in 2..open.size {
+      (values[open[at - 2]] < values[open[at - 1]]) != (values[open[at - 1]] < values[open[at]])
+    }
+}
+
+// The temperature hasn't changed from the last of them up to the end of the first `samples`.
+spec fn reaches(values: [Temperature], open: [Size], samples: Int) -> Bool {
+  tip = open.last() else return samples == 0
+  tip < samples <= values.size and every at in tip..samples { values[at] == values[tip] }
+}
+
+// The sum of the swings between them.
+spec fn path(values: [Temperature], open: [Size]) -> Int {
+  if open.size < 2 { return 0 }
+  path(values, open[..open.size - 1]) + distance(values, open[open.size - 2], open[open.size - 1])
+}
