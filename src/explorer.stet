@@ -19,6 +19,16 @@ pub type Explorer {
   pub window: Window,
   pub shows_help: Bool = false,
 }
+  // The cycles account for the whole record, and the list depends only on them and the threshold.
+  // So nothing that's done to the window can change it.
+  claim every item in @ranked.value { rainflow.is_real(@record.temperatures, item.cycle) }
+  claim @ranked.value.sum(item => rainflow.travel_of(item.cycle))
+    == rainflow.travel(@record.temperatures, @record.temperatures.size)
+  claim identical(
+    @survey.listed,
+    @ranked.value.filter(item => item.cycle.swing >= @survey.threshold),
+  )
+  claim @selected < max(@survey.listed.size, 1)
 
 pub fn Explorer.new(take record: Recording, take joint: LifeTable, threshold: Swing) -> Explorer {
   ranked = survey.rank(record.temperatures, joint)
@@ -41,6 +51,12 @@ pub fn Explorer.select(edit self, position: Int) {
 
 // Selects the cycle at this position in the list, if there is one, and zooms to it.
 pub fn Explorer.visit(edit self, position: Int) {
+  claim if @survey.listed.get(position) is some(visited) {
+    @selected == position
+      and @window.shows(@record.times[visited.cycle.start])
+      and @window.shows(@record.times[visited.cycle.last()])
+  }
+
   item = @survey.listed.get(position) else return
   @selected = position
   @window.frame(@record.times[item.cycle.start], @record.times[item.cycle.last()])
@@ -55,7 +71,7 @@ pub fn Explorer.stands_out(self, cycle: Cycle) -> Bool {
 
 pub type End = start | end
 
-pub fn sample_at(cycle: Cycle, which: End) -> Size {
+fn sample_at(cycle: Cycle, which: End) -> Size {
   match which {
     :start => cycle.start
     :end => cycle.end
@@ -64,6 +80,11 @@ pub fn sample_at(cycle: Cycle, which: End) -> Size {
 
 // Puts the cursor on one end of the selected cycle.
 pub fn Explorer.jump_to(edit self, which: End) {
+  claim if @selection() is some(chosen) {
+    at = @record.times[if which is :start { chosen.cycle.start } else { chosen.cycle.end }]
+    @window.cursor == at and @window.shows(at)
+  }
+
   item = @selection() else return
   @window.jump_to(@record.times[sample_at(item.cycle, which)])
 }

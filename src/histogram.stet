@@ -10,8 +10,22 @@ pub data Histogram { width: Width, bins: List<Bin> }
 pub type Width = Degrees where it > 0
 pub type BinCount = Size where it >= 1
 
+spec fn is_in_bin(item: Rated, bin: Int, width: Width) -> Bool {
+  bin * width.units <= item.cycle.swing.units < (bin + 1) * width.units
+}
+
 // Uses the narrowest round width for which `max_bins` are enough.
 pub fn of(listed: [Rated], max_bins: BinCount) -> Histogram {
+  claim every at, bin in result.bins {
+    bin.full == listed.count(item => item.cycle.is_full() and is_in_bin(item, at, result.width))
+      and bin.half
+        == listed.count(item => not item.cycle.is_full() and is_in_bin(item, at, result.width))
+  }
+
+  // No cycle falls outside the bins, and no bin falls off the screen.
+  claim result.bins.sum(bin => bin.full + bin.half) == listed.size
+  claim result.bins.size <= max_bins
+
   var largest = 0
   for item in listed { largest = max(largest, item.cycle.swing.units) }
   width = round_above(largest / max_bins)
@@ -28,6 +42,8 @@ pub fn of(listed: [Rated], max_bins: BinCount) -> Histogram {
 
 // Returns the first round number that's greater than `limit`.
 fn round_above(limit: Int) -> Int {
+  claim result > limit and result > 0
+
   var scale = 1
   loop {
     for step in [10, 15, 20, 25, 30, 40, 50, 60, 80] {

@@ -58,7 +58,7 @@ pub spec fn is_real(values: [Temperature], cycle: Cycle) -> Bool {
 }
 
 // How far the temperature rises and falls in all, over the first `samples` samples.
-spec fn travel(values: [Temperature], samples: Int) -> Int {
+pub spec fn travel(values: [Temperature], samples: Int) -> Int {
   if samples < 2 {
     0
   } else {
@@ -67,7 +67,7 @@ spec fn travel(values: [Temperature], samples: Int) -> Int {
 }
 
 // A full cycle covers its swing twice.
-spec fn travel_of(cycle: Cycle) -> Int {
+pub spec fn travel_of(cycle: Cycle) -> Int {
   if cycle.closes_at is none { cycle.swing.units } else { 2 * cycle.swing.units }
 }
 

@@ -8,6 +8,9 @@ pub data Rated { cycle: Cycle, wear: F64 }
 
 // Returns every cycle in the record, with the greatest wear first. Ties go to the earlier cycle.
 pub fn rank(values: [Temperature], joint: LifeTable) -> List<Rated> {
+  claim every item in result { rainflow.is_real(values, item.cycle) }
+  claim result.sum(item => rainflow.travel_of(item.cycle)) == rainflow.travel(values, values.size)
+
   var rated = rainflow.count(values).map(cycle => rate(cycle, joint))
   rated.sort_by(item => (-item.wear, item.cycle.start))
   rated
@@ -25,8 +28,15 @@ pub type Survey {
   pub readonly full_cycles: Size,
   pub readonly wear: F64,
 }
+  // Noise isn't listed, and the totals come from nothing but the list.
+  claim every item in @listed { item.cycle.swing >= @threshold }
+  claim identical(@wear, total_wear(@listed))
+  claim @full_cycles == @listed.count(item => item.cycle.is_full())
 
 pub fn Survey.new(ranked: [Rated], threshold: Swing) -> Survey {
+  claim result.threshold == threshold
+  claim identical(result.listed, ranked.filter(item => item.cycle.swing >= threshold))
+
   listed = ranked.filter(item => item.cycle.swing >= threshold)
   Survey {
     threshold,

@@ -9,6 +9,7 @@ pub type Window {
   pub readonly width: Int,
   min_width: Int,
 }
+  claim @first <= @cursor <= @last and 0 < @min_width <= @width <= @last - @first
 
 // The closest zoom shows this many of the record's shortest steps.
 const min_steps = 4
@@ -35,7 +36,12 @@ pub fn Window.new(times: [Time]) -> Window {
   }
 }
 
-pub fn Window.start(self) -> Time { (@cursor - @width / 2).clamp(@first, @last - @width) }
+pub fn Window.start(self) -> Time {
+  // The window is inside the record, and the cursor is inside the window.
+  claim @first <= result <= @cursor <= result + @width <= @last
+
+  (@cursor - @width / 2).clamp(@first, @last - @width)
+}
 
 pub fn Window.end(self) -> Time { @start() + @width }
 
@@ -81,6 +87,7 @@ pub fn Window.pan(edit self, direction: Direction, stride: Stride) {
 
 pub fn Window.jump_to(edit self, time: Time) {
   require @first <= time <= @last
+  claim @cursor == time and @shows(time) and @width == old @width
 
   @cursor = time
 }
@@ -88,6 +95,7 @@ pub fn Window.jump_to(edit self, time: Time) {
 // Zooms to show the time from `from` to `to`, with a margin on each side.
 pub fn Window.frame(edit self, from: Time, to: Time) {
   require @first <= from <= to <= @last
+  claim @shows(from) and @shows(to)
 
   @cursor = from + (to - from) / 2
   @resize((to - from) + (to - from) / 2 + 1)
