@@ -84,8 +84,8 @@ pub fn count(values: [Temperature]) -> List<Cycle> {
   // far of the swing that's under way.
   var open = List<Size>()
   for at in 0..values.size {
+    // All of the travel so far is either in a cycle or along the zigzag of open swings.
     invariant is_zigzag(values, open) and reaches(values, open, at)
-    invariant every cycle in cycles { is_real(values, cycle) }
     invariant cycles.sum(cycle => travel_of(cycle)) + path(values, open) == travel(values, at)
 
     follow(values, edit open, at)
@@ -100,7 +100,6 @@ pub fn count(values: [Temperature]) -> List<Cycle> {
   }
 
   for at in 1..open.size {
-    invariant every cycle in cycles { is_real(values, cycle) }
     invariant cycles.sum(cycle => travel_of(cycle))
         + path(values, open)
         - path(values, open[..min(at, open.size)])
