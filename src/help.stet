@@ -19,7 +19,7 @@ const entries = [
   ("▼━━▲┄┄", "A full cycle: valley, peak, and its way back to close"),
   ("▲──▼", "A half cycle, which doesn't close and has half the wear"),
   ("▲  ▼", "In the list, a cycle that heats or cools from its start"),
-  ("~", "The swing is outside the life table, so it's extrapolated"),
+  ("~", "Extrapolated, for a swing outside the life table"),
 ]
 
 pub fn show(edit is_open: Bool) {

@@ -31,7 +31,7 @@ pub fn figures(value: F64) -> Text {
   // Scaling anything smaller would overflow.
   if value < 1e-300 { return "0" }
   power = (value * 1.0005).log10().floor().to_int() else return "∞"
-  if power < -3 or power > 8 { return "{(value / F64(10).powi(power)).to_fixed(1)}e{power}" }
+  if power < -3 or power > 6 { return "{(value / F64(10).powi(power)).to_fixed(1)}e{power}" }
   value.to_fixed(max(2 - power, 0)).with_commas()
 }
 

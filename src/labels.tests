@@ -6,6 +6,7 @@ test "wear has three figures, however small it is" {
   expect [0.0, 0.34251, 0.099996, 0.0000123, 4.5e-9, 123.456].map(share => percent(share))
     == ["0%", "34.3%", "10.0%", "0.00123%", "4.5e-7%", "12,346%"]
   expect figures(F64.infinity()) == "∞" and figures(2.5e12) == "2.5e12"
+  expect figures(265_867_493.0) == "2.7e8"
 }
 
 test "a duration has two units" {
