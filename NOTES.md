@@ -13,3 +13,18 @@
 5. Reversals smaller than my noise threshold add no wear, and all the others do.
 6. The list starts with the greatest wear, and a jump to either end of a cycle puts that end on the screen.
 7. A file that can't be understood is refused with its line number, and never guessed at.
+
+## Other rules
+- A reversal of exactly the threshold counts. Half cycles below it are left out too. Noise on top of a real peak still makes that swing larger, since the record isn't smoothed.
+- A flat peak or valley is at its first sample. The record's first sample and its last extreme count as turning points.
+- Wear depends on the swing alone, and not on the mean temperature or how long it's held. However far the table is extrapolated, one cycle uses at most one whole life.
+- Of cycles with equal wear, the earlier is listed first.
+- A histogram bin includes its lower bound and not its upper one. Its width is chosen to fit the terminal, and a swing is shown rounded down so that it reads as in its bin.
+- Temperatures are kept to a millionth of a degree, and times to a microsecond.
+- A temperature below -273.15 or above 1,000,000 is refused as a sensor's fault. A reading that's blank or NaN is left out, and counted at the top of the screen. Counting and the chart carry straight on across a gap.
+- A time that repeats or goes back is refused, as is a file that mixes seconds, dates with a zone and dates without one. Dates with a zone are shown in UTC, and seconds as days and hours since 0.
+- Decimal commas are refused. So is a life table in which a swing repeats, a life is under one cycle, or a larger swing has a longer life.
+- The first row is a heading if `--column` is given, or else if neither of its first two cells can be read as data.
+- A cycle is drawn under the trace if its peak or valley is in the window, it lasts at least 1/32 of the window, and there's a lane for it. `,` and `.` pass over briefer ones. The closest zoom is four of the record's shortest steps.
+- Changing the threshold keeps the selected cycle, unless that's now noise. Then the top of the list is selected.
+- A file that's refused ends the program with exit code 1, and a wrong option with 2.
