@@ -65,7 +65,7 @@ Six months at one sample a second (15.5 million rows) loaded in 5 seconds and 1.
 - The swings, with full cycles taken twice, add up to exactly all of the record's rising and falling.
 - The listed cycles are just those of the whole record that reach the noise threshold, wherever the window is. The total wear is worked out from those alone.
 - Each of the histogram's bins counts exactly the listed full and half cycles of its size. Every listed cycle is in a bin, and there are no more bins than were asked for.
-- A jump puts the cursor on that end of the selected cycle, inside the window. Zooming to a cycle puts all of it in the window.
+- A jump puts the cursor on that end of the selected cycle, inside the window. Zooming to a cycle puts its first and last moments in the window.
 
 ## What's only tested
 - That the right peak is paired with the right valley, and that the threshold acts like taking out the noise first. Both are compared with a separate model of ASTM E1049.

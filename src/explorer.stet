@@ -54,7 +54,7 @@ pub fn Explorer.visit(edit self, position: Int) {
   claim if @survey.listed.get(position) is some(visited) {
     @selected == position
       and @window.shows(@record.times[visited.cycle.start])
-      and @window.shows(@record.times[visited.cycle.last()])
+      and @window.shows(@record.times[visited.cycle.closes_at else visited.cycle.end])
   }
 
   item = @survey.listed.get(position) else return

@@ -17,9 +17,11 @@ spec fn is_in_bin(item: Rated, bin: Int, width: Width) -> Bool {
 // Uses the narrowest round width for which `max_bins` are enough.
 pub fn of(listed: [Rated], max_bins: BinCount) -> Histogram {
   claim every at, bin in result.bins {
-    bin.full == listed.count(item => item.cycle.is_full() and is_in_bin(item, at, result.width))
+    bin.full == listed.count(
+      item => item.cycle.closes_at is not none and is_in_bin(item, at, result.width)
+    )
       and bin.half
-        == listed.count(item => not item.cycle.is_full() and is_in_bin(item, at, result.width))
+        == listed.count(item => item.cycle.closes_at is none and is_in_bin(item, at, result.width))
   }
 
   // No cycle falls outside the bins, and no bin falls off the screen.

@@ -45,7 +45,11 @@ pub fn Window.start(self) -> Time {
 
 pub fn Window.end(self) -> Time { @start() + @width }
 
-pub fn Window.shows(self, time: Time) -> Bool { @start() <= time <= @end() }
+pub fn Window.shows(self, time: Time) -> Bool {
+  claim result == (0 <= time - @start() <= @width)
+
+  @start() <= time <= @end()
+}
 
 // Returns which of `count` equal slices of the window a time is in. That's -1 for a time before the
 // window, and `count` for one after it.
