@@ -57,6 +57,44 @@ pub spec fn is_real(values: [Temperature], cycle: Cycle) -> Bool {
     }
 }
 
+// The cycle goes against a swing from `from` to `to`, which is at least as large and surrounds it.
+spec fn interrupts(values: [Temperature], cycle: Cycle, from: Int, to: Int) -> Bool {
+  is_swing(values, from, to)
+    and from < cycle.start < cycle.end < to
+    and (values[from] < values[to]) == (values[cycle.start] > values[cycle.end])
+    and cycle.swing.units <= distance(values, from, to)
+}
+
+// Each sample in `from..to` is between two temperatures. It may be at `near`, but not at `far`.
+spec fn stays_short(
+  values: [Temperature],
+  from: Int,
+  to: Int,
+  near: Temperature,
+  far: Temperature,
+) -> Bool {
+  0 <= from
+    and to <= values.size
+    and every at in from..to { near <= values[at] < far or far < values[at] <= near }
+}
+
+// Nothing in the first `samples` samples closes this swing. Either it goes further than all that
+// came before it, so it interrupts nothing, or the temperature doesn't get back to its start.
+spec fn is_unclosed(values: [Temperature], start: Int, end: Int, samples: Int) -> Bool {
+  0 <= start < end < values.size
+    and (stays_short(values, 0, start, values[start], values[end])
+      or stays_short(values, end, samples, values[end], values[start]))
+}
+
+// A full cycle is lifted out of a swing that it interrupts, and a half cycle can't close.
+pub spec fn is_paired(values: [Temperature], cycle: Cycle) -> Bool {
+  if cycle.closes_at is some(back) {
+    any from in 0..cycle.start { interrupts(values, cycle, from, back) }
+  } else {
+    is_unclosed(values, cycle.start, cycle.end, values.size)
+  }
+}
+
 // How far the temperature rises and falls in all, over the first `samples` samples.
 pub spec fn travel(values: [Temperature], samples: Int) -> Int {
   if samples < 2 {
@@ -74,6 +112,7 @@ pub spec fn travel_of(cycle: Cycle) -> Int {
 // Returns every cycle in the record: the full ones as they close, and then the halves.
 pub fn count(values: [Temperature]) -> List<Cycle> {
   claim every cycle in result { is_real(values, cycle) }
+  claim every cycle in result { is_paired(values, cycle) }
 
   // No rise or fall is lost, or counted twice.
   claim result.sum(cycle => travel_of(cycle)) == travel(values, values.size)
@@ -87,12 +126,15 @@ pub fn count(values: [Temperature]) -> List<Cycle> {
     // All of the travel so far is either in a cycle or along the zigzag of open swings.
     invariant is_zigzag(values, open) and reaches(values, open, at)
     invariant cycles.sum(cycle => travel_of(cycle)) + path(values, open) == travel(values, at)
+    invariant are_unclosed(values, open, at)
 
     follow(values, edit open, at)
     loop {
       invariant is_zigzag(values, open) and reaches(values, open, at + 1)
       invariant every cycle in cycles { is_real(values, cycle) }
       invariant cycles.sum(cycle => travel_of(cycle)) + path(values, open) == travel(values, at + 1)
+      invariant every cycle in cycles { is_paired(values, cycle) }
+      invariant only_tip_closes(values, open)
 
       closed = take_closed(values, edit open) else break
       cycles.push(closed)
@@ -115,7 +157,8 @@ pub fn count(values: [Temperature]) -> List<Cycle> {
 // Extends the swing that's under way to the sample `at`, or begins a new one if it has turned.
 fn follow(values: [Temperature], edit open: List<Size>, at: Size) {
   proved require at < values.size and is_zigzag(values, open) and reaches(values, open, at)
-  claim is_zigzag(values, open) and reaches(values, open, at + 1)
+  proved require are_unclosed(values, open, at)
+  claim is_zigzag(values, open) and reaches(values, open, at + 1) and only_tip_closes(values, open)
   claim path(values, open) == path(values, old open) + distance(values, at - 1, at)
 
   tip = open.last() else return open.push(at)
@@ -129,12 +172,18 @@ fn follow(values: [Temperature], edit open: List<Size>, at: Size) {
 
 // Lifts out the last swing but one, if it's no larger than the swings on both sides of it.
 fn take_closed(values: [Temperature], edit open: List<Size>) -> Cycle? {
-  proved require is_zigzag(values, open)
+  proved require is_zigzag(values, open) and only_tip_closes(values, open)
   claim is_zigzag(values, open) and open.last() == (old open).last()
   claim if result is some(cycle) {
     is_real(values, cycle) and path(values, open) + travel_of(cycle) == path(values, old open)
   } else {
     open == old open
+  }
+
+  claim if result is some(cycle) {
+    is_paired(values, cycle) and only_tip_closes(values, open)
+  } else {
+    are_unclosed(values, open, open[open.size - 1] + 1)
   }
 
   [.., before, start, end, tip] = open else return none
@@ -145,7 +194,9 @@ fn take_closed(values: [Temperature], edit open: List<Size>) -> Cycle? {
 
   open.truncate(open.size - 3)
   open.push(tip)
-  Cycle { start, end, closes_at: tip, swing }
+  cycle = Cycle { start, end, closes_at: tip, swing }
+  prove interrupts(values, cycle, before, tip)
+  cycle
 }
 
 fn swing_between(values: [Temperature], a: Size, b: Size) -> Swing { (values[a] - values[b]).abs() }

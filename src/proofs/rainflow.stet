@@ -22,3 +22,13 @@ spec fn path(values: [Temperature], open: [Size]) -> Int {
   if open.size < 2 { return 0 }
   path(values, open[..open.size - 1]) + distance(values, open[open.size - 2], open[open.size - 1])
 }
+
+// None of the swings between them is closed by the first `samples` samples.
+spec fn are_unclosed(values: [Temperature], open: [Size], samples: Int) -> Bool {
+  every at in 1..open.size { is_unclosed(values, open[at - 1], open[at], samples) }
+}
+
+// None was closed before the last of them, so no cycle is ever found late.
+spec fn only_tip_closes(values: [Temperature], open: [Size]) -> Bool {
+  open.size > 0 and are_unclosed(values, open, open[open.size - 1])
+}
