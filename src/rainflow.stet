@@ -95,6 +95,13 @@ pub spec fn is_paired(values: [Temperature], cycle: Cycle) -> Bool {
   }
 }
 
+// From a full cycle's end until it closes, no sample is back at its start's temperature.
+pub spec fn closes_at_first_return(values: [Temperature], cycle: Cycle) -> Bool {
+  back = cycle.closes_at else return true
+  cycle.start < cycle.end < values.size
+    and stays_short(values, cycle.end, back, values[cycle.end], values[cycle.start])
+}
+
 // How far the temperature rises and falls in all, over the first `samples` samples.
 pub spec fn travel(values: [Temperature], samples: Int) -> Int {
   if samples < 2 {
@@ -113,6 +120,7 @@ pub spec fn travel_of(cycle: Cycle) -> Int {
 pub fn count(values: [Temperature]) -> List<Cycle> {
   claim every cycle in result { is_real(values, cycle) }
   claim every cycle in result { is_paired(values, cycle) }
+  claim every cycle in result { closes_at_first_return(values, cycle) }
 
   // No rise or fall is lost, or counted twice.
   claim result.sum(cycle => travel_of(cycle)) == travel(values, values.size)
@@ -134,6 +142,7 @@ pub fn count(values: [Temperature]) -> List<Cycle> {
       invariant every cycle in cycles { is_real(values, cycle) }
       invariant cycles.sum(cycle => travel_of(cycle)) + path(values, open) == travel(values, at + 1)
       invariant every cycle in cycles { is_paired(values, cycle) }
+      invariant every cycle in cycles { closes_at_first_return(values, cycle) }
       invariant only_tip_closes(values, open)
 
       closed = take_closed(values, edit open) else break
@@ -181,7 +190,9 @@ fn take_closed(values: [Temperature], edit open: List<Size>) -> Cycle? {
   }
 
   claim if result is some(cycle) {
-    is_paired(values, cycle) and only_tip_closes(values, open)
+    is_paired(values, cycle)
+      and closes_at_first_return(values, cycle)
+      and only_tip_closes(values, open)
   } else {
     are_unclosed(values, open, open[open.size - 1] + 1)
   }
