@@ -15,7 +15,13 @@ pub fn Cycle.is_full(self) -> Bool { @closes_at is not none }
 pub fn Cycle.last(self) -> Size { @closes_at else @end }
 
 // Returns true if `inner` was lifted out of this cycle, directly or not.
-pub fn Cycle.encloses(self, inner: Cycle) -> Bool { @start < inner.start < @last() }
+pub fn Cycle.encloses(self, inner: Cycle) -> Bool {
+  claim if nest(self, inner) and not is_over_by(inner, inner.start) {
+    result == is_inside(inner, self)
+  }
+
+  @start < inner.start < @last()
+}
 
 // The temperature goes from one of these samples to the other, and never beyond either.
 spec fn is_swing(values: [Temperature], from: Int, to: Int) -> Bool {
@@ -102,6 +108,26 @@ pub spec fn closes_at_first_return(values: [Temperature], cycle: Cycle) -> Bool 
     and stays_short(values, cycle.end, back, values[cycle.end], values[cycle.start])
 }
 
+spec fn is_inside(inner: Cycle, outer: Cycle) -> Bool {
+  inner.closes_at is some(back)
+    and outer.start < inner.start
+    and back <= (outer.closes_at else outer.end)
+    and inner.swing <= outer.swing
+}
+
+spec fn is_over_by(cycle: Cycle, sample: Int) -> Bool { (cycle.closes_at else cycle.end) <= sample }
+
+// Two cycles overlap in time only if one is a full cycle that's inside the other, and no larger.
+spec fn nest(a: Cycle, b: Cycle) -> Bool {
+  is_over_by(a, b.start) or is_over_by(b, a.start) or is_inside(a, b) or is_inside(b, a)
+}
+
+spec fn all_nest(cycles: [Cycle]) -> Bool {
+  every later in 0..cycles.size {
+    every earlier in 0..later { nest(cycles[earlier], cycles[later]) }
+  }
+}
+
 // How far the temperature rises and falls in all, over the first `samples` samples.
 pub spec fn travel(values: [Temperature], samples: Int) -> Int {
   if samples < 2 {
@@ -121,6 +147,7 @@ pub fn count(values: [Temperature]) -> List<Cycle> {
   claim every cycle in result { is_real(values, cycle) }
   claim every cycle in result { is_paired(values, cycle) }
   claim every cycle in result { closes_at_first_return(values, cycle) }
+  claim all_nest(result)
 
   // No rise or fall is lost, or counted twice.
   claim result.sum(cycle => travel_of(cycle)) == travel(values, values.size)
@@ -135,6 +162,7 @@ pub fn count(values: [Temperature]) -> List<Cycle> {
     invariant is_zigzag(values, open) and reaches(values, open, at)
     invariant cycles.sum(cycle => travel_of(cycle)) + path(values, open) == travel(values, at)
     invariant are_unclosed(values, open, at)
+    invariant all_nest(cycles) and every cycle in cycles { is_lifted_from(open, cycle) }
 
     follow(values, edit open, at)
     loop {
@@ -144,6 +172,7 @@ pub fn count(values: [Temperature]) -> List<Cycle> {
       invariant every cycle in cycles { is_paired(values, cycle) }
       invariant every cycle in cycles { closes_at_first_return(values, cycle) }
       invariant only_tip_closes(values, open)
+      invariant all_nest(cycles) and every cycle in cycles { is_lifted_from(open, cycle) }
 
       closed = take_closed(values, edit open) else break
       cycles.push(closed)
@@ -155,6 +184,10 @@ pub fn count(values: [Temperature]) -> List<Cycle> {
         + path(values, open)
         - path(values, open[..min(at, open.size)])
       == travel(values, values.size)
+    invariant all_nest(cycles) and every cycle in cycles { is_real(values, cycle) }
+    invariant every cycle in cycles {
+      is_lifted_from(open, cycle) or (at <= open.size and is_over_by(cycle, open[at - 1]))
+    }
 
     (start, end) = (open[at - 1], open[at])
     cycles.push(Cycle { start, end, closes_at: none, swing: swing_between(values, start, end) })

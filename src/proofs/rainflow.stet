@@ -32,3 +32,11 @@ spec fn are_unclosed(values: [Temperature], open: [Size], samples: Int) -> Bool 
 spec fn only_tip_closes(values: [Temperature], open: [Size]) -> Bool {
   open.size > 0 and are_unclosed(values, open, open[open.size - 1])
 }
+
+// The cycle closed by the last of them, and none of them was left behind inside it.
+spec fn is_lifted_from(open: [Size], cycle: Cycle) -> Bool {
+  cycle.closes_at is some(back)
+    and open.size > 0
+    and back <= open[open.size - 1]
+    and every sample in open { sample < cycle.start or sample >= back }
+}
