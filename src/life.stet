@@ -3,9 +3,16 @@ import ./degrees { Swing }
 import ./sheet { Problem }
 
 type Row { line: Size, swing: Swing, cycles: F64 }
+  claim @swing > 0 and @cycles.is_finite() and @cycles >= 1.0
 
-// The rows run from the smallest swing to the largest.
+// A share of a joint's life. It's never NaN, so any two can be ranked.
+pub type Wear = F64 where 0.0 <= it <= 1.0
+
 pub type LifeTable { rows: List<Row> } where rows.size >= 2
+  // The rows run from the smallest swing to the largest, and life never grows along them.
+  claim every at in 1..@rows.size {
+    @rows[at - 1].swing < @rows[at].swing and @rows[at - 1].cycles >= @rows[at].cycles
+  }
 
 // Reads rows of a swing and the number of such cycles that a joint survives, in any order.
 pub fn parse(text: Str) -> LifeTable {
@@ -61,19 +68,44 @@ fn check_order(smaller: Row, larger: Row) {
 
 // Returns false if the wear of this swing has to be extrapolated.
 pub fn LifeTable.covers(self, swing: Swing) -> Bool {
+  claim result == (@rows.any(row => row.swing <= swing) and @rows.any(row => row.swing >= swing))
+
   @rows[0].swing <= swing <= @rows[@rows.size - 1].swing
+}
+
+// The swing is between the row at `at` and the next, or is off the end of the table that they're
+// at.
+spec fn are_nearest(rows: [Row], at: Int, swing: Swing) -> Bool {
+  0 <= at < rows.size - 1
+    and (at == 0 or rows[at].swing <= swing)
+    and (at == rows.size - 2 or swing < rows[at + 1].swing)
 }
 
 // Returns the share of a joint's life that one full cycle uses up, by Miner's rule. Life follows a
 // straight line on log-log axes through the two nearest rows, as the Coffin-Manson law has it.
-pub fn LifeTable.wear(self, swing: Swing) -> F64 {
+pub fn LifeTable.wear(self, swing: Swing) -> Wear {
+  claim every row in @rows {
+    if row.swing == swing { result == 1.0 / row.cycles }
+  }
+
+  claim any at in 0..@rows.size - 1 {
+    are_nearest(@rows, at, swing) and result == wear_on_line(@rows[at], @rows[at + 1], swing)
+  }
+
   rows_up_to = @rows.partition_point(row => row.swing <= swing)
   pair = (rows_up_to - 1).clamp(0, @rows.size - 2)
-  (low, high) = (@rows[pair], @rows[pair + 1])
-  exponent = (low.cycles / high.cycles).ln() / (F64(high.swing) / F64(low.swing)).ln()
+  wear_on_line(@rows[pair], @rows[pair + 1], swing)
+}
 
-  // Working from the row at or below the swing gives the table's own figures exactly.
+// The prover can't follow `ln` and `pow`, so life.tests checks the rest of the line.
+fn wear_on_line(low: Row, high: Row, swing: Swing) -> Wear {
+  proved require low.swing < high.swing
+  claim if swing == low.swing { result == 1.0 / low.cycles }
+  claim if swing == high.swing { result == 1.0 / high.cycles }
+
+  exponent = (low.cycles / high.cycles).ln() / (F64(high.swing) / F64(low.swing)).ln()
   base = if swing >= high.swing { high } else { low }
+  if swing == base.swing { return 1.0 / base.cycles }
   share = (F64(swing) / F64(base.swing)).pow(exponent) / base.cycles
 
   // Far beyond the table the line falls below one cycle, but a joint can only break once.

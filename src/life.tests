@@ -42,6 +42,48 @@ test "a larger swing never wears less" {
   }
 }
 
+// Each row's swing is some tenths of a degree more than the last's, and its life a percentage of
+// it.
+type Tenths = Int where 1 <= it <= 300
+type Percent = Int where 5 <= it <= 100
+type Steps = List<(Tenths, Percent)> where 2 <= it.size <= 6
+
+data Point { tenths: Int, cycles: F64 }
+
+fn points_of(steps: Steps) -> List<Point> {
+  var points = List<Point>(), point = Point { tenths: 0, cycles: 1e9 }
+  for (tenths, percent) in steps {
+    point = Point { tenths: point.tenths + tenths, cycles: point.cycles * (F64(percent) / 100.0) }
+    points.push(point)
+  }
+
+  points
+}
+
+// A model of the life, as a weighted mean of the logarithms of two rows' lives.
+fn modeled_life(points: [Point], tenths: Int) -> F64 {
+  var above = 1
+  while above < points.size - 1 and points[above].tenths < tenths { above += 1 }
+  (a, b) = (points[above - 1], points[above])
+  weight = (F64(tenths).ln() - F64(a.tenths).ln()) / (F64(b.tenths).ln() - F64(a.tenths).ln())
+  max(((1.0 - weight) * a.cycles.ln() + weight * b.cycles.ln()).exp(), 1.0)
+}
+
+test "any table gives the model's life, and no less wear for a larger swing" (steps: Steps) {
+  points = points_of(steps)
+  joint = parse(points.reversed().map(point => "{point.tenths}e-1,{point.cycles}\n").join(""))
+  var previous = 0.0
+  for tenths in 1..points[points.size - 1].tenths + 100 {
+    (wear, modeled) =
+      (joint.wear(Swing.units(tenths * 100_000)), 1.0 / modeled_life(points, tenths))
+
+    // Far below a steep table, wear is too small for a float to keep its digits.
+    expect (wear - modeled).abs() <= modeled * 1e-8 + 1e-300
+    expect wear >= previous
+    previous = wear
+  }
+}
+
 test "a table that makes no sense is refused" {
   expect refusal(each("", "swing,cycles\n10,500")) == "a life table needs at least two rows"
   expect refusal("10,500\n10,400") == "line 2: line 1 already has this swing"
