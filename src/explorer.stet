@@ -24,13 +24,28 @@ pub type Explorer {
   claim every item in @ranked.value { rainflow.is_real(@record.temperatures, item.cycle) }
   claim @ranked.value.sum(item => rainflow.travel_of(item.cycle))
     == rainflow.travel(@record.temperatures, @record.temperatures.size)
+  claim survey.are_cycles_of(@record.temperatures, @ranked.value)
   claim identical(
     @survey.listed,
     @ranked.value.filter(item => item.cycle.swing >= @survey.threshold),
   )
+
+  // The wear is the life table's, and the list starts with the greatest.
+  claim every item in @ranked.value { survey.is_rated_by(@joint.value, item) }
+  claim survey.is_in_order(@ranked.value) and survey.is_in_order(@survey.listed)
+  claim every item in @survey.listed { item.wear <= @survey.listed[0].wear }
+
   claim @selected < max(@survey.listed.size, 1)
+  claim every method {
+    identical(@record, old @record)
+      and identical(@joint, old @joint)
+      and identical(@ranked, old @ranked)
+  }
 
 pub fn Explorer.new(take record: Recording, take joint: LifeTable, threshold: Swing) -> Explorer {
+  claim identical(result.record.value, old record) and identical(result.joint.value, old joint)
+  claim result.survey.threshold == threshold and result.selected == 0
+
   ranked = survey.rank(record.temperatures, joint)
   Explorer {
     window: Window.new(record.times),
