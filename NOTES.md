@@ -22,7 +22,7 @@
 - A histogram bin includes its lower bound and not its upper one. Its width is chosen to fit the terminal, and a swing is shown rounded down so that it reads as in its bin.
 - Temperatures are kept to a millionth of a degree, and times to a microsecond.
 - A temperature below -273.15 or above 1,000,000 is refused as a sensor's fault. A reading that's blank or NaN is left out, and counted at the top of the screen. Counting and the chart carry straight on across a gap.
-- A time that repeats or goes back is refused, as is a file that mixes seconds, dates with a zone and dates without one. Dates with a zone are shown in UTC, and seconds as days and hours since 0.
+- A time that repeats or goes back is refused, even in a row with no reading. So is a file that mixes seconds, dates with a zone and dates without one. Dates with a zone are shown in UTC, and seconds as days and hours since 0.
 - Decimal commas are refused. So is a life table in which a swing repeats, a life is under one cycle, or a larger swing has a longer life.
 - The first row is a heading if `--column` is given, or else if neither of its first two cells can be read as data.
 - A cycle is drawn under the trace if its peak or valley is in the window, it lasts at least 1/32 of the window, and there's a lane for it. `,` and `.` pass over briefer ones. The closest zoom is four of the record's shortest steps.

@@ -37,6 +37,8 @@ type Reader {
   sensor: Text = "",
   column: Size = 1,
   clock: clock.Clock? = none,
+  // The last row's time, even if it had no reading.
+  latest: Time? = none,
   times: List<Time> = [],
   temperatures: List<Temperature> = [],
   missing: Size = 0,
@@ -80,10 +82,6 @@ fn Reader.read_sample(edit self, line: Size, cells: [Text]) {
     return
   }
 
-  if @times.last() is some(previous) and time <= previous {
-    fail Problem { line, reason: "this time isn't later than the one before it" }
-  }
-
   temperature = degrees.parse_temperature(reading) else fail Problem {
     line,
     reason: "\"{reading}\" isn't a temperature from -273.15 to 1,000,000 °C",
@@ -104,7 +102,12 @@ fn Reader.read_time(edit self, line: Size, text: Str) -> Time {
     fail Problem { line, reason }
   }
 
+  if @latest is some(previous) and time <= previous {
+    fail Problem { line, reason: "this time isn't later than the one before it" }
+  }
+
   @clock = kind
+  @latest = time
   time
 }
 

@@ -47,6 +47,25 @@ test "times have to rise, and be written in one way" {
     == "line 2: this time is a date with no time zone, but the first is a number of seconds"
 }
 
+test "so do the times of rows with no reading" {
+  rows = each("5,20\n5,", "5,20\n4,NaN", "5,\n5,21", "5,NaN\n4,21", "5,\n4,")
+  expect refusal("0,19\n{rows}\n9,22\n") == "line 3: this time isn't later than the one before it"
+}
+
+test "a damaged row is refused with its line, wherever it is" {
+  var rows = List.filled_by(6, second => "{second},2{second}")
+  at = each(1..6)
+  rows[at] = each("{at},2O", "{at}s,20", "{at}s,", ",20", "{at}", "{at},20,5", "{at - 1},20")
+  expect refusal("t,T\n" + rows.join(each("\n", "\r\n"))).starts_with("line {at + 2}: ")
+}
+
+test "decimal commas are refused" {
+  expect refusal("t;T\n0;20,5\n1;21,5\n").starts_with(`line 2: "20,5" isn't a temperature`)
+  expect refusal(each("0;20,5\n1;21,5\n", "0\t20,5\n1\t21,5\n", "0,5;20\n1,5;21\n"))
+    .starts_with("line 1: ")
+  expect refusal("t,T\n0,20,5\n1,21,5\n") == "line 2: this row has 3 cells, but the first has 2"
+}
+
 test "a damaged first row isn't taken for a heading" {
   expect refusal("0x,20\n1,21\n2,22\n").starts_with(`line 1: "0x" isn't a number of seconds`)
   expect refusal("0,2x\n1,21\n2,22\n").starts_with(`line 1: "2x" isn't a temperature`)
