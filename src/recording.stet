@@ -12,6 +12,10 @@ pub type Recording {
   // How many rows were left out because they had no reading.
   pub readonly missing: Size,
 } where times.size == temperatures.size and times.size >= 2 and times[0] < times[times.size - 1]
+  // Finding a sample by its time depends on this.
+  claim are_rising(@times)
+
+spec fn are_rising(times: [Time]) -> Bool { times.strictly_sorted((a, b) => a < b) }
 
 // Reads rows that begin with a time. The temperature is in the column whose heading is `sensor`,
 // or else in the second.
@@ -43,6 +47,7 @@ type Reader {
   temperatures: List<Temperature> = [],
   missing: Size = 0,
 }
+  claim are_rising(@times) and every time in @times { @latest is some(last) and time <= last }
 
 // Chooses the column, given the first row. Returns false if that row is a sample.
 fn Reader.read_heading(edit self, line: Size, cells: [Text], sensor: Str?) -> Bool {
@@ -118,6 +123,8 @@ pub fn Recording.rises(self, from: Size, to: Size) -> Bool {
 
 // Returns the first sample that's at or after a time, or the number of samples if there's none.
 pub fn Recording.sample_from(self, time: Time) -> Size {
+  claim every at, other in @times { (at < result) == (other < time) }
+
   @times.partition_point(other => other < time)
 }
 
@@ -131,6 +138,8 @@ pub fn Recording.temperature_at(self, time: Time) -> F64 {
 
 // Returns the sample that's nearest to a time in the record.
 pub fn Recording.nearest_sample(self, time: Time) -> Size {
+  claim every other in @times { (@times[result] - time).abs() <= (other - time).abs() }
+
   after = @sample_from(time)
   if after > 0 and time - @times[after - 1] < @times[after] - time { after - 1 } else { after }
 }
