@@ -155,6 +155,15 @@ pub fn Explorer.lower_threshold(edit self) {
 
 // The selected cycle stays selected, unless it's now noise. Then the list goes back to its top.
 fn Explorer.set_threshold(edit self, threshold: Swing) {
+  claim @survey.threshold == threshold and @window == old @window
+  claim if (old self).selection() is some(chosen) {
+    if chosen.cycle.swing >= threshold {
+      @selection()?.cycle == chosen.cycle
+    } else {
+      @selected == 0
+    }
+  }
+
   previous = @selection()?.cycle
   kept = Survey.new(@ranked.value, threshold)
   @selected = kept.listed.find_where(item => item.cycle == previous) else 0

@@ -1,5 +1,5 @@
 import ./samples { explore, nested }
-import ./screens { down, lines_after, press, shows }
+import ./screens { down, left, lines_after, press, right, shift_left, shift_right, shows, up }
 
 test "the top of the screen sums up the record" {
   lines = lines_after(explore(nested))
@@ -49,6 +49,59 @@ test "after a jump, that end is marked on the chart at any zoom" {
   (rank, mark, zoom) = (each(1..=5), each("[", "]"), each("", "+++", "--"))
   var app = explore(nested)
   expect ui.highlighted_text(press(edit app, "{rank}{zoom}{mark}")).contains(mark)
+}
+
+// Returns the window's start, cursor and end in minutes, for a record of 128 minutes.
+fn window_after(keys: Str) -> List<Int> {
+  var app = explore(List.filled_by(129, minute => minute))
+  _ = press(edit app, keys)
+  [app.window.start(), app.window.cursor, app.window.end()].map(time => time / labels.minute)
+}
+
+test "each key for zooming halves or doubles the window, or shows the whole record" {
+  expect window_after(each("", "+++0")) == [0, 64, 128]
+  expect window_after(each("+", "=", "++-", "++_")) == [32, 64, 96]
+}
+
+test "each key for panning goes its own way, by a step or by half a screen" {
+  expect window_after("+{each(left, "h")}") == [28, 60, 92]
+  expect window_after("+{each(right, "l")}") == [36, 68, 100]
+  expect window_after("+{each(shift_left, "H")}") == [0, 32, 64]
+  expect window_after("+{each(shift_right, "L")}") == [64, 96, 128]
+}
+
+// Thirty half cycles, each a minute long and smaller than the one before.
+fn dying_away() -> Explorer {
+  explore(List.filled_by(31, minute => (40 - minute) * (minute % 2 * 2 - 1)))
+}
+
+test "each key that visits a cycle selects it, and zooms to it" {
+  rank = each(1..=9)
+  var app = dying_away()
+  _ = press(
+    edit app,
+    each(
+      "{rank}",
+      "1" + "n".repeat(rank - 1),
+      "9n" + "p".repeat(10 - rank),
+      down.repeat(rank - 1) + "\r",
+    ),
+  )
+  expect app.selected == rank - 1 and app.window.width == 4 * labels.minute
+  expect app.window.cursor == rank * labels.minute - 30 * labels.second
+}
+
+test "the list's keys select a cycle, and leave the window alone" {
+  (keys, position) = each(
+    (down.repeat(3) + up, 2),
+    (Text(screens.end), 29),
+    (screens.end + screens.home, 0),
+    (Text(screens.page_down), 5),  // the last of the six rows that fit
+    (screens.end + screens.page_up, 24),
+  )
+  var app = dying_away()
+  _ = press(edit app, keys)
+  expect app.selected == position and app.window == dying_away().window
 }
 
 type Move = Int where 0 <= it <= 6

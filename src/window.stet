@@ -10,6 +10,7 @@ pub type Window {
   min_width: Int,
 }
   claim @first <= @cursor <= @last and 0 < @min_width <= @width <= @last - @first
+  claim every method { @first == old @first and @last == old @last }
 
 // The closest zoom shows this many of the record's shortest steps.
 const min_steps = 4
@@ -82,6 +83,14 @@ pub table Stride | steps_across: Int {
 }
 
 pub fn Window.pan(edit self, direction: Direction, stride: Stride) {
+  // It moves the way that it's told until it reaches that end of the record, and doesn't zoom.
+  claim match direction {
+    :earlier => @cursor < old @cursor or @cursor == @first
+    :later => @cursor > old @cursor or @cursor == @last
+  }
+
+  claim @width == old @width
+
   distance = @width.ceil_div(stride.steps_across)
   @cursor = match direction {
     :earlier => max(@cursor - distance, @first)
