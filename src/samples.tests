@@ -11,6 +11,10 @@ const square_law = "10,10000\n100,100"
 pub fn explore(values: [Int], threshold: Swing = 0) -> Explorer {
   var text = "seconds,cell\n"
   for minute, value in values { text.add("{minute * 60},{value}\n") }
+  explore_csv(text, threshold)
+}
+
+pub fn explore_csv(text: Str, threshold: Swing = 0) -> Explorer {
   Explorer.new(recording.parse(text), life.parse(square_law), threshold)
 }
 

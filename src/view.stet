@@ -17,13 +17,15 @@ import ./window { Window }
 const min_columns = 72
 const min_rows = 18
 
-const overview_columns = 20
+// The overview takes the room that the title leaves, within these limits.
+const min_overview_columns = 5
+const max_overview_columns = 20
 
 // This runs several times for each key, so the state changes only inside a handler.
 pub fn show(edit app: Explorer) {
   ui.with_size((columns, rows) => {
     if columns >= min_columns and rows >= min_rows {
-      show_screen(edit app)
+      show_screen(edit app, columns)
     } else {
       ui.text("Make the terminal at least {min_columns} by {min_rows}, or press q to quit.")
     }
@@ -33,10 +35,12 @@ pub fn show(edit app: Explorer) {
   if app.shows_help { help.show(edit app.shows_help) }
 }
 
-fn show_screen(edit app: Explorer) {
+fn show_screen(edit app: Explorer, columns: Size) {
   ui.row(gap: 1, () => {
-    show_title(app.record.value)
-    show_overview(app.window)
+    runs = title(app.record.value, columns - 1 - min_overview_columns)
+    room = columns - 1 - runs.sum(run => tui.display_width(run.text))
+    ui.styled_text(runs, wraps: false, width: :fill)
+    show_overview(app.window, room.clamp(min_overview_columns, max_overview_columns))
   })
 
   show_totals(app.survey.value)
@@ -87,26 +91,24 @@ fn handle_keys(edit app: Explorer) {
 // Returns true when any one of these characters is typed.
 fn is_typed(keys: Str) -> Bool { keys.char_list().any(key => ui.is_pressed(:char(key))) }
 
-fn show_title(record: Recording) {
+// If the line is too long, the sensor's name is cut, so that missing readings are always reported.
+fn title(record: Recording, columns: Size) -> List<Run> {
   length = labels.duration(record.times[record.times.size - 1] - record.times[0])
   var facts = " · {record.times.size.with_noun("sample")} over {length}"
   if record.missing > 0 { facts.add(" · {record.missing.with_commas()} missing") }
   if record.clock is :utc { facts.add(" · UTC") }
   name = if record.sensor.is_empty() { "Temperature" } else { record.sensor[..] }
-  ui.styled_text(
-    [Run { text: name, style: palette.strong }, Run { text: facts }],
-    wraps: false,
-    width: :fill,
-  )
+  room = max(columns - tui.display_width(facts), 0)
+  [Run { text: tui.truncate(name, room), style: palette.strong }, Run { text: facts }]
 }
 
 // Shows where the window is in the whole record.
-fn show_overview(window: Window) {
+fn show_overview(window: Window, columns: Size) {
   var whole = window
   whole.show_all()
-  first = whole.slice_of(window.start(), overview_columns)
-  last = whole.slice_of(window.end(), overview_columns)
-  bar = "░".repeat(first) + "█".repeat(last - first + 1) + "░".repeat(overview_columns - last - 1)
+  first = whole.slice_of(window.start(), columns)
+  last = whole.slice_of(window.end(), columns)
+  bar = "░".repeat(first) + "█".repeat(last - first + 1) + "░".repeat(columns - last - 1)
   ui.label(bar, style: palette.muted)
 }
 

@@ -1,10 +1,36 @@
-import ./samples { explore, nested }
+import ./samples { explore, explore_csv, nested }
 import ./screens { down, left, lines_after, press, right, shift_left, shift_right, shows, up }
 
 test "the top of the screen sums up the record" {
   lines = lines_after(explore(nested))
   expect lines[0].starts_with("cell · 10 samples over 9m 0s")
   expect lines[1] == "Wear 0.440% of life · 3 full + 2 half cycles · noise < 0°"
+}
+
+// Returns the top line without the overview.
+fn title_of(csv: Str, columns: Int = 80) -> Text {
+  var app = explore_csv(csv)
+  press(edit app, "", (columns, 24)).text().lines()[0].replace("█", "").trim()
+}
+
+test "missing readings are counted, if there are any" {
+  expect title_of("0,20\n9,21\n") == "Temperature · 2 samples over 9s"
+  expect title_of("0,20\n1,\n9,21\n") == "Temperature · 2 samples over 9s · 1 missing"
+  expect title_of("t,a\n0,\n1,20\n2,NaN\n3,21\n4,\n") == "a · 2 samples over 2s · 3 missing"
+}
+
+test "only dates with a zone are said to be in UTC" {
+  expect title_of("t,a\n2026-03-01 10:00,20\n2026-03-01 11:00,21\n") == "a · 2 samples over 1h 0m"
+  expect title_of("t,a\n2026-03-01T10:00+02:00,20\n2026-03-01T11:00Z,21\n")
+    == "a · 2 samples over 3h 0m · UTC"
+}
+
+test "a long name is cut short, and not what's said after it" {
+  name = "Module 3 busbar joint thermocouple (°C)"
+  csv = "t,{name}\n2026-03-01T10:00Z,20\n2026-03-01T11:00Z,\n2026-09-01T10:00Z,21\n"
+  expect title_of(csv, 120) == "{name} · 2 samples over 184d 0h · 1 missing · UTC"
+  title = title_of(csv, each(72, 80, 100))
+  expect title.starts_with("Module 3 busbar joint") and title.ends_with("184d 0h · 1 missing · UTC")
 }
 
 test "the cycles are listed by wear, and extrapolated wear is marked" {
