@@ -59,10 +59,13 @@ fn trace_style(app: Explorer, column: Int, area: Frame) -> Style {
   palette.direction(app.record.rises(cycle.start, cycle.end) == is_outward)
 }
 
-// Each end of the selected cycle is marked with the key that jumps to it.
+// Each end of the selected cycle is marked with the key that jumps to it. They may share a cell,
+// so one that the cursor is on is drawn last.
 fn draw_ends(edit area: Frame, app: Explorer, plot: Plot) {
   cycle = app.selection()?.cycle else return
-  for (sample, mark) in [(cycle.start, "["), (cycle.end, "]")] {
+  var marks = [(cycle.start, "["), (cycle.end, "]")]
+  if app.window.cursor == app.record.times[cycle.start] { marks.reverse() }
+  for (sample, mark) in marks {
     row = plot.row_of(F64(app.record.temperatures[sample]))
     area.put(column_of(app, sample, area), row, mark, palette.marker)
   }
@@ -87,7 +90,7 @@ fn draw_bar(edit area: Frame, app: Explorer, position: Size, row: Int) {
 fn draw_scale(edit frame: Frame, plot: Plot, rows: Size, lane_count: Size) {
   for row in 0..rows + lane_count {
     label = if row == 0 or row == rows - 1 or (row % 3 == 0 and row < rows - 2) {
-      "{labels.temperature(plot.temperature_of(row))}┤"
+      scale_label(plot.temperature_of(row))
     } else if row == rows {
       "cycles │"
     } else {
@@ -98,6 +101,12 @@ fn draw_scale(edit frame: Frame, plot: Plot, rows: Size, lane_count: Size) {
   }
 
   frame.put(scale_width - 1, rows + lane_count, "└", palette.muted)
+}
+
+// A label that's too wide loses its decimals, so that it can't cover the trace.
+fn scale_label(temperature: F64) -> Text {
+  label = "{labels.temperature(temperature)}┤"
+  if label.char_count() <= scale_width { label } else { "{temperature.to_fixed(0)}°┤" }
 }
 
 fn status(app: Explorer, layout: lanes.Layout) -> Text {

@@ -1,0 +1,139 @@
+import ./explorer { End }
+import ./samples { explore, nested }
+
+// The chart has ten rows of trace, four lanes, the time axis and the status.
+const trace_rows = 10
+const trace_columns = 54
+
+fn frame_of(app: Explorer) -> Frame {
+  var frame = Frame.new((9 + trace_columns, 16))
+  draw(edit frame, app)
+  frame
+}
+
+fn picture(app: Explorer) -> List<Text> { frame_of(app).text().lines().map(line => Text(line)) }
+
+// Returns the column and the row of the trace that a mark is in.
+fn place_of(mark: Char, app: Explorer) -> (Int, Int)? {
+  for row, line in picture(app) {
+    if line.char_list().find(mark) is some(column) { return (column - 9, row) }
+  }
+
+  none
+}
+
+// Returns each row that has a temperature on the scale, with that temperature.
+fn scale_of(app: Explorer) -> List<(Int, F64)> {
+  var scale = List<(Int, F64)>()
+  for row, line in picture(app) {
+    (label, some(_)) = line.cut_text("°┤") else continue
+    scale.push((row, label.trim().to_float() else panic("a label is a number")))
+  }
+
+  scale
+}
+
+test "the whole chart, with a full cycle selected" {
+  var app = explore(nested)
+  app.select(1)
+  expect picture(app) == [
+    "  80.00°┤                           │                 ⢀⡤⠞⠳⢤⡀",
+    "        │                           │               ⣠⠴⠋    ⠙⠦⣄",
+    "        │     ⢠[⡀                   │             ⣠⠞⠁        ⠈⠳",
+    "  52.31°┤    ⢀⡏ ⠙⢦⣀      ⢀⣀⣀⣀⡀      │           ⢀⡞⠁",
+    "        │    ⡞    ⠈⠳⣄⣀⡤⠖⠚⠉   ⠉⠉⠙⠒⠒⠒⠒⠒⠒⠒⠲⣄⡀     ⡴⠋",
+    "        │   ⡼⠁      ⠈⠁              │    ⠉⠳⢤⡀⣠⠞⠁",
+    "  27.69°┤  ⣸⠁                       │       ⠉]",
+    "        │ ⢰⠃                        │",
+    "        │⢠⠏                         │",
+    "   0.00°┤⡞                          │",
+    " cycles │▼────────────────────80.00°─────────────────────▲────▼",
+    "        │      ▲━━━━━━━━━━━30.00°━━━━━━━━━━━━▼┄┄┄┄┄",
+    "        │            ▼━━━━━▲┄┄┄┄┄┄┄┄┄┄┄┄┄┄┄┄┄",
+    "        │                        ▼━━━━━▲┄┄┄┄┄",
+    "        └┴0d───────────────────────────┴00:05──────────────────",
+    "Near 46.00° at 0d 00:05:00 · 9m 0s in view",
+  ]
+}
+
+test "a bar that starts before the window is cut at its edge" {
+  var app = explore(nested)
+  app.visit(4)
+  expect picture(app)[trace_rows..trace_rows + 3] == [
+    " cycles │━━━━━━━━━━━━━━━━━30.00°━━━━━━━━━━━━━━━━━▼┄┄┄┄┄┄┄┄┄┄┄┄",
+    "        │▲┄┄┄┄┄┄┄┄┄┄┄┄┄┄┄┄┄┄┄┄┄┄┄┄┄┄┄┄┄┄┄┄┄┄┄┄┄┄┄",
+    "        │             ▼━━━━1.00°━━━━▲┄┄┄┄┄┄┄┄┄┄┄┄",
+  ]
+}
+
+// Returns the columns of the trace that have something in this style, on any of these rows.
+fn columns_in(style: Style, rows: [List<tui.Run>]) -> List<Int> {
+  var columns = List<Int>()
+  for runs in rows {
+    for at, drawn in runs.flat_map(run => List.filled(run.text.char_count(), run.style)) {
+      if drawn == style { columns.push_unique(at - 9) }
+    }
+  }
+
+  columns.sorted()
+}
+
+fn span(first: Int, last: Int) -> List<Int> { List.filled_by(last - first + 1, at => first + at) }
+
+test "heating is red, cooling is cyan, and the selected bar stands out" {
+  var app = explore(nested)
+  app.select(1)
+  rows = frame_of(app).runs()
+  (red, cyan) = (Style { color: :red }, Style { color: :cyan })
+  expect columns_in(cyan, rows[..trace_rows]) == span(7, 36)
+  expect columns_in(red, rows[..trace_rows]) == span(37, 42)
+  expect columns_in(red, rows[trace_rows..]) == span(0, 47)
+  expect columns_in(cyan, rows[trace_rows..]) == span(48, 53)
+  expect columns_in(palette.selected, rows) == span(6, 41)
+}
+
+test "the scale runs from the hottest in the window down to the coldest" {
+  var app = explore([0, 100, 50, 89, 50, 52, 50, 52, 50, 100, 0])
+  app.window.zoom_in()
+  expect scale_of(app) == [(0, 89.0), (3, 75.5), (6, 63.5), (9, 50.0)]
+}
+
+type Level = Int where -273 <= it <= 1_000_000
+type Levels = List<Level> where it.size <= 20
+
+test "each end is marked at its own time and temperature" (levels: Levels) {
+  values = [20, 21] + levels.map(level => Int(level))
+  (low, high) = (values.min() else panic("no values"), values.max() else panic("no values"))
+  var app = explore(values)
+  expect scale_of(app).first() == (0, F64(high))
+  expect scale_of(app).last() == (trace_rows - 1, F64(low))
+  for position, item in copy app.survey.listed {
+    app.select(position)
+    for (which, mark, sample) in [
+      (End.start, '[', item.cycle.start),
+      (End.end, ']', item.cycle.end),
+    ] {
+      app.jump_to(which)
+      column = min(sample * trace_columns / (values.size - 1), trace_columns - 1)
+
+      // A row has four dots, and a sample is drawn at the nearest.
+      half_dots = 2 * (high - values[sample]) * (trace_rows * 4 - 1) / (high - low)
+      expect place_of(mark, app) == (column, (half_dots + 1) / 8)
+    }
+  }
+}
+
+test "a jump shows that end's mark, even if both ends are in one cell" {
+  var values = List.filled_by(401, minute => minute * 2)
+  values[211] -= 3
+  var app = explore(values)
+  app.select(1)
+  (which, mark) = each((End.start, '['), (End.end, ']'))
+  app.jump_to(which)
+  expect place_of(mark, app) == (28, 4)
+}
+
+test "a very hot label doesn't cover the trace" {
+  app = explore([each(9_999, 10_000, 1_000_000), -273])
+  expect place_of('[', app) == (0, 0) and place_of('┤', app) == (-1, 0)
+}
