@@ -92,6 +92,14 @@ test "heating is red, cooling is cyan, and the selected bar stands out" {
   expect columns_in(palette.selected, rows) == span(6, 41)
 }
 
+test "a cycle that heats is red on its way out" {
+  var app = explore(nested)
+  app.select(3)
+  rows = frame_of(app).runs()[..trace_rows]
+  expect columns_in(Style { color: :red }, rows) == span(12, 17)
+  expect columns_in(Style { color: :cyan }, rows) == span(19, 36)
+}
+
 test "the scale runs from the hottest in the window down to the coldest" {
   var app = explore([0, 100, 50, 89, 50, 52, 50, 52, 50, 100, 0])
   app.window.zoom_in()
@@ -136,4 +144,5 @@ test "a jump shows that end's mark, even if both ends are in one cell" {
 test "a very hot label doesn't cover the trace" {
   app = explore([each(9_999, 10_000, 1_000_000), -273])
   expect place_of('[', app) == (0, 0) and place_of('┤', app) == (-1, 0)
+  expect picture(app)[trace_rows - 1].starts_with("-273.00°┤")
 }

@@ -23,6 +23,15 @@ test "each bin has its counts, its share of the wear and a bar" {
   ]
 }
 
+test "the columns line up, and only the selected cycle's bin is highlighted" {
+  found = explore(nested).survey
+  var frame = Frame.new((24, 5))
+  draw(edit frame, found.value, found.listed[1])
+  highlighted = frame.runs().flat_map(runs => runs.filter(run => run.style == palette.selected))
+  expect frame.text().lines()[0] == "Swing °C Full Half Wear"
+  expect highlighted.map(run => run.text).join("") == "   25–50    1    0  20%"
+}
+
 test "the numbers on the screen match the listed cycles" (
   levels: List<Level>,
   threshold: u8,

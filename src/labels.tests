@@ -13,6 +13,7 @@ test "a duration has two units" {
   expect [250_000, 59 * second, 61 * second, 3 * hour, 100 * day + 90 * minute].map(
     micros => duration(micros)
   ) == ["0.25s", "59s", "1m 1s", "3h 0m", "100d 1h"]
+  expect duration(minute) == "1m 0s" and duration(day) == "1d 0h"
 }
 
 test "a time is written in the file's own terms" {

@@ -25,3 +25,11 @@ test "the scale fits what's in the window" {
   plot = Plot.new(app.record.value, app.window, 20, 5)
   expect plot.low == 50.0 and plot.high == 52.0
 }
+
+test "one cold sample in a thousand still shows, and sets the scale" {
+  var values = List.filled(1000, 20)
+  values[each(0, 333, 500, 999)] = -30
+  app = explore(values)
+  expect Plot.new(app.record.value, app.window, 4, 3).low == -30.0
+  expect not picture(values, 4, 3)[2].is_blank()
+}

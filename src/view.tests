@@ -168,6 +168,10 @@ test "the help fits a standard terminal, and takes the keys until it's closed" {
   expect not shows(lines_after(explore(nested), "?\x1b"), "1 to 9")
 }
 
+test "? and q close the help too" {
+  expect lines_after(explore(nested), "?n{each("?", "q")}") == lines_after(explore(nested))
+}
+
 test "a terminal that's too small says so" {
   var app = explore(nested)
   expect press(edit app, "", each((71, 24), (80, 17))).text().contains("at least 72 by 18")
