@@ -44,3 +44,30 @@ test "a cycle that's visited has a bar, even with one lane" (levels: List<Level>
     expect lay_out(app, 1).bars.any(bar => bar.position == position)
   }
 }
+
+test "a cycle is in view if just one end of it is on the window's edge" {
+  var app = explore([0, 10, 20, 30, 40, 35, 50, 60, 70, 80])
+  for _ in 0..3 { app.window.zoom_in() }
+  app.window.jump_to(each(app.window.first, app.window.last))
+  expect drawn(app, 3) == [(80, 0), (5, 1)]
+}
+
+test "a bar is below each listed cycle that spans it, and going out visits the briefest" (
+  levels: List<Level>,
+) {
+  app = explore([0, 1] + levels.map(level => Int(level)), each(0, 4))
+  cycles = app.survey.listed.map(item => item.cycle)
+  for bar in lay_out(app, cycles.size).bars {
+    inner = cycles[bar.position]
+    around = cycles.filter(
+      outer => outer != inner and outer.start <= inner.start and inner.last() <= outer.last()
+    )
+    expect bar.lane == around.size
+
+    var moved = copy app
+    moved.select(bar.position)
+    moved.visit_outer()
+    expect moved.selection()?.cycle
+      == (around.min_by(outer => outer.last() - outer.start) else inner)
+  }
+}

@@ -64,6 +64,51 @@ test "so does a longer one" (levels: List<Level>) {
   expect half_swings(count_whole(values)) == astm.half_swings(values)
 }
 
+// Returns the first sample, and the first sample of each peak and valley after it.
+fn turning_points(values: [Int]) -> List<Int> {
+  changes =
+    List.filled_by(values.size, at => at).filter(at => at == 0 or values[at] != values[at - 1])
+  changes.filter(at => {
+    next = values[at..].first_where(value => value != values[at]) else return true
+    at == 0 or (values[at - 1] < values[at]) == (next < values[at])
+  })
+}
+
+// A model that finds all the peaks and valleys first, and then takes out the earliest pair that
+// closes until there's none. It returns each cycle's start and end, and whether it's full.
+fn modeled_pairs(values: [Int]) -> List<(Int, Int, Bool)> {
+  var points = turning_points(values), pairs = List<(Int, Int, Bool)>(), at = 1
+  while at + 2 < points.size {
+    [a, b, c, d] = points[at - 1..at + 3].map(point => values[point]) else panic("there are four")
+    if min(a, d) <= min(b, c) and max(b, c) <= max(a, d) {
+      pairs.push((points[at], points[at + 1], true))
+      points.remove_range(at, at + 2)
+      at = 1
+    } else {
+      at += 1
+    }
+  }
+
+  for end in 1..points.size { pairs.push((points[end - 1], points[end], false)) }
+  pairs
+}
+
+// The claims leave a choice between peaks of equal temperature, and ASTM's totals don't show it.
+fn pairs_as_modeled(values: [Int]) -> Bool {
+  count_whole(values).map(cycle => (Int(cycle.start), Int(cycle.end), cycle.is_full()))
+    == modeled_pairs(values)
+}
+
+test "every short record pairs the same samples as the model" {
+  for code in 0..4.pow(7) {
+    expect pairs_as_modeled(List.filled_by(7, place => code / 4.pow(place) % 4))
+  }
+}
+
+test "a longer record pairs the same samples too" (levels: List<Level>) {
+  expect pairs_as_modeled(levels.map(level => Int(level)))
+}
+
 test "a cycle closes at the first sample that's back at its start" (levels: List<Level>) {
   for cycle in count_whole(levels.map(level => Int(level))) {
     closes_at = cycle.closes_at else continue

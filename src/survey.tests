@@ -51,6 +51,11 @@ test "the threshold acts as if the noise were taken out before counting" (
   expect millionths(found.wear * 2.0) == halves.sum(swing => swing * swing)
 }
 
+test "raising the threshold never adds wear" (levels: List<Level>, threshold: Threshold) {
+  values = levels.map(level => Int(level))
+  expect survey_of(values, Swing(threshold + 1)).wear <= survey_of(values, Swing(threshold)).wear
+}
+
 test "the list is in order of wear" (levels: List<Level>) {
   listed = survey_of(levels.map(level => Int(level)), 0).listed
   expect listed.map(item => -item.wear).is_sorted()
