@@ -61,15 +61,37 @@ Under the trace, each bar is a cycle from its valley ▼ to its peak ▲ or back
 Six months at one sample a second (15.5 million rows) loaded in 5 seconds and 1.2 GB, and a key then took under 0.1 s. With a threshold of 0, which lists millions of noise cycles, a key took up to 0.6 s.
 
 ## What's proved
-- Each cycle runs between two samples of the record at which the temperature stops rising or falling. Nothing between them is hotter or colder, and its swing is their difference. A full cycle does get back to where it started.
+These hold for the samples and the life table once they're read, and stop short of the screen.
+
+**Counting**
+- Each cycle runs between two samples of the record at which the temperature stops rising or falling. Nothing between them is hotter or colder, and its swing is their difference.
+- A full cycle is lifted out of a swing that it interrupts, which goes the other way and is at least as large. It closes at the first sample that's back at its start's temperature, or past it.
+- A half cycle can't close. Either the temperature never gets back to its start's, or it goes further than everything before it, and so interrupts nothing.
+- Any two cycles are apart in time, or else one is a full cycle that's inside the other and no larger. So none appears twice.
 - The swings, with full cycles taken twice, add up to exactly all of the record's rising and falling.
+
+**Wear and the list**
 - The listed cycles are just those of the whole record that reach the noise threshold, wherever the window is. The total wear is worked out from those alone.
+- A full cycle's wear is the life table's for its swing, and a half cycle's is half of that. A swing that's in the table has exactly its row's life. Any other's is worked out from the rows on each side of it, or the two at the nearer end. That arithmetic is only tested.
+- The list runs from the greatest wear to the least, and of cycles with equal wear the earlier is first.
 - Each of the histogram's bins counts exactly the listed full and half cycles of its size. Every listed cycle is in a bin, and there are no more bins than were asked for.
+
+**Moving around**
 - A jump puts the cursor on that end of the selected cycle, inside the window. Zooming to a cycle puts its first and last moments in the window.
+- Panning moves the cursor the way that was asked, until it's at that end of the record, and doesn't zoom.
+- Changing the threshold leaves the window alone, and keeps the selected cycle unless that's now noise.
+
+**The files**
+- In a record that's accepted, the samples' times rise. In a life table that's accepted, no swing repeats, every life is at least one cycle, and no larger swing has a longer life.
+
+## What's checked as it runs
+- Each temperature, swing and time is in its range.
+- A cycle's wear is a number from 0 to one whole life. The program would stop before it listed any other.
 
 ## What's only tested
-- That the right peak is paired with the right valley, and that the threshold acts like taking out the noise first. Both are compared with a separate model of ASTM E1049.
-- The wear of a swing, adding it up, and the order of the list.
-- Reading and refusing files. The range of each number and the order of the times are checked as they're read.
-- Everything about drawing, including the histogram's printed numbers and the nesting of the bars, and which key does what.
+- Which of two equally hot peaks, or equally cold valleys, a cycle gets, and that a flat one is at its first sample. That's compared with a slow model.
+- That the totals for each size of swing are those of ASTM E1049, and that the threshold acts like taking out the noise first. Both are compared with a separate model of that standard.
+- The log-log line between and beyond the table's rows, against a model, and that a larger swing never wears less. Adding up the wear, in all and for each bin.
+- That a file's numbers are read as they're written, a good file is accepted, and a bad one is refused with the right line.
+- Everything about drawing, including the chart's marks and scales, the histogram's printed numbers and the lanes of the bars, and which key does what.
 - The built program on a pseudo-terminal, with 90 days of samples whose cycles are known.

@@ -73,8 +73,7 @@ pub fn LifeTable.covers(self, swing: Swing) -> Bool {
   @rows[0].swing <= swing <= @rows[@rows.size - 1].swing
 }
 
-// The swing is between the row at `at` and the next, or is off the end of the table that they're
-// at.
+// The swing is between the row at `at` and the next, or is beyond them at an end of the table.
 spec fn are_nearest(rows: [Row], at: Int, swing: Swing) -> Bool {
   0 <= at < rows.size - 1
     and (at == 0 or rows[at].swing <= swing)
