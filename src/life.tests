@@ -100,3 +100,8 @@ test "so is a number that makes none, even in the first row" {
   expect refusal("10,{cycles}\n20,9")
     == "line 1: \"{cycles}\" isn't a number of cycles of 1 or more"
 }
+
+test "a first row with two bad numbers isn't taken for a heading" {
+  expect refusal("80,5;4,8E+02\n10;160000\n20;26000\n")
+    == "line 1: \"80,5\" isn't a possible swing of more than 0 °C"
+}

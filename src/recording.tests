@@ -71,6 +71,10 @@ test "a damaged first row isn't taken for a heading" {
   expect refusal("0,2x\n1,21\n2,22\n").starts_with(`line 1: "2x" isn't a temperature`)
 }
 
+test "nor is one with decimal commas in both cells" {
+  expect refusal("0,5;80,5\n1;21\n2;60\n").starts_with(`line 1: "0,5" isn't a number of seconds`)
+}
+
 test "rows of the wrong shape are refused" {
   expect refusal("0,20\n1,21,5\n") == "line 2: this row has 3 cells, but the first has 2"
   expect refusal("0,20\n1") == "line 2: this row has 1 cell, but the first has 2"
