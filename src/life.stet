@@ -21,7 +21,7 @@ pub fn parse(text: Str) -> LifeTable {
     [swing, cycles] = cells
       else fail Problem { line, reason: "a row needs just a swing and a number of cycles" }
 
-    is_heading = is_first and cells.all(cell => cell.trim().to_float() is none)
+    is_heading = is_first and sheet.is_heading(swing, cycles)
     if not is_heading { rows.push(parse_row(line, swing.trim(), cycles.trim())) }
     is_first = false
   })

@@ -57,7 +57,7 @@ fn Reader.read_heading(edit self, line: Size, cells: [Text], sensor: Str?) -> Bo
 
   if sensor is some(name) {
     @column = column_named(name, line, cells)
-  } else if clock.parse(cells[0].trim()) is not none or cells[1].trim().to_float() is not none {
+  } else if not sheet.is_heading(cells[0], cells[1]) {
     return false
   }
 

@@ -1,5 +1,6 @@
 // Reads the rows of a CSV file, and describes what's wrong with one.
 import csv
+import unicode
 
 // `line` is none for a problem with the file as a whole.
 pub data Problem { line: Size? = none, reason: Text }
@@ -21,6 +22,15 @@ pub fn each_row(text: Str, handle: fn(Size, [Text]) fails Problem) {
     width = rows.row.size
     handle(rows.line, rows.row)
   }
+}
+
+// Tells headings from data, given the first two cells of a file. A heading is skipped, so data
+// that's badly written, such as `2,5` or `<5`, mustn't pass for one. But a sensor may be named
+// `101 (C)`, so only the first cell has to begin with a word.
+pub fn is_heading(first: Str, second: Str) -> Bool {
+  lead = first.char_list().first_where(c => c.is_digit() or unicode.is_letter(c))
+  if lead is some(c) and c.is_digit() { return false }
+  first.trim().to_float() is none and second.trim().to_float() is none
 }
 
 fn next_row(edit rows: csv.Reader) -> Bool {
