@@ -202,3 +202,19 @@ test "between samples, the cursor reads the nearer one" {
   expect shows(lines_after(explore(nested), "[l"), "Near 60.00° at 0d 00:01:00")
   expect shows(lines_after(explore(nested), "[ll"), "Near 60.00° at 0d 00:01:00")
 }
+
+// Wobbles by `swing` 1,200 times, and then leaps to `last`. Its times have microseconds.
+fn wobbling(swing: degrees.Swing, last: degrees.Temperature) -> Explorer {
+  var csv = ""
+  for hour in 0..=2400 {
+    value = if hour == 2400 { last } else { -20 - swing * (hour % 2) }
+    csv.add("{Moment.epoch() + hour * 1h + 123_456us},{value}\n")
+  }
+
+  explore_csv(csv)
+}
+
+test "the count of cycles that aren't drawn is whole on a narrow screen" {
+  var app = wobbling(1, 60)
+  expect press(edit app, "", (72, 18)).text().contains("zoom for 1,200 more")
+}
