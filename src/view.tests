@@ -218,3 +218,26 @@ test "the count of cycles that aren't drawn is whole on a narrow screen" {
   var app = wobbling(1, 60)
   expect press(edit app, "", (72, 18)).text().contains("zoom for 1,200 more")
 }
+
+// Returns the words with a digit in them, on each line but those of the chart's picture, which is
+// drawn to scale. Of the top line, only the overview depends on the width.
+fn numbers_at(edit app: Explorer, keys: Str, size: (Int, Int)) -> List<List<Text>> {
+  lines = press(edit app, keys, size).text().lines().map(line => Text(line))
+  status = lines.find_where(line => line.starts_with("Near")) else panic("no status")
+  (lines[..2] + lines[status..]).map(line => {
+    words = line.replace("┃", " ").words().map(word => Text(word))
+    words.filter(word => word.bytes.any(byte => byte.is_digit()))
+  })
+}
+
+test "a number on a narrow screen is the same as on a wide one, or is marked as cut" {
+  (swing, last) = each<(degrees.Swing, degrees.Temperature)>((1, 60), (1, 1_000_000), (0.0007, -20))
+  (keys, rows) = (each("", screens.end), each(18, 40))
+  var app = wobbling(swing, last)
+  wide = numbers_at(edit app, keys, (200, rows))
+  for columns in 72..=84 {
+    for line, words in numbers_at(edit app, keys, (columns, rows)) {
+      expect words.filter(word => not wide[line].has(word) and not word.ends_with("…")) == []
+    }
+  }
+}
