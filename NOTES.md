@@ -24,6 +24,7 @@
 - A temperature below -273.15 or above 1,000,000 is refused as a sensor's fault. A reading that's blank or NaN is left out, and counted at the top of the screen. Counting and the chart carry straight on across a gap.
 - A time that repeats or goes back is refused, even in a row with no reading. So is a file that mixes seconds, dates with a zone and dates without one. Dates with a zone are shown in UTC, and seconds as days and hours since 0.
 - If the top line doesn't fit, the overview of the window shrinks, and then the sensor's name is cut short. The count of missing readings stays.
+- A number that doesn't fit ends in `…`. The line under the chart first leaves out the window's length.
 - Decimal commas are refused. So is a life table in which a swing repeats, a life is under one cycle, or a larger swing has a longer life.
 - The first row is a heading if `--column` is given, or else if neither of its first two cells is a number and the first has no digit before its first letter. So `2,5;1,2E+07` is refused, and not skipped.
 - A cycle is drawn under the trace if its peak or valley is in the window, it lasts at least 1/32 of the window, and there's a lane for it. `,` and `.` pass over briefer ones. The closest zoom is four of the record's shortest steps.

@@ -27,7 +27,7 @@ pub fn draw(edit frame: Frame, app: Explorer) {
 
   frame.put_frame(scale_width, 0, area)
   draw_scale(edit frame, plot, rows, lane_count)
-  frame.put(0, frame.rows - 1, status(app, layout), palette.plain)
+  frame.put(0, frame.rows - 1, status(app, layout, frame.columns), palette.plain)
 }
 
 fn column_of(app: Explorer, sample: Size, area: Frame) -> Int {
@@ -109,8 +109,10 @@ fn scale_label(temperature: F64) -> Text {
   if label.char_count() <= scale_width { label } else { "{temperature.to_fixed(0)}°┤" }
 }
 
-fn status(app: Explorer, layout: lanes.Layout) -> Text {
+// If the line is too long, it leaves out the window's length, which the time axis shows too.
+fn status(app: Explorer, layout: lanes.Layout, columns: Size) -> Text {
   nearest = labels.sample(app.record.value, app.record.nearest_sample(app.window.cursor))
   more = if layout.hidden == 0 { "" } else { " · zoom for {layout.hidden.with_commas()} more" }
-  "Near {nearest} · {labels.duration(app.window.width)} in view{more}"
+  line = "Near {nearest} · {labels.duration(app.window.width)} in view{more}"
+  if line.char_count() <= columns { line } else { tui.truncate("Near {nearest}{more}", columns) }
 }

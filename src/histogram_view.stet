@@ -15,7 +15,7 @@ pub fn draw(edit frame: Frame, found: Survey, selection: Rated?) {
   counts = histogram.of(found.listed, rows)
   tallest = counts.bins.map(bin => bin.full + bin.half).max() else return
 
-  lines = align(cells(counts, found.wear))
+  lines = align(cells(counts, found.wear)).map(line => tui.truncate(line, frame.columns))
   frame.put(0, 0, lines[0], palette.strong)
   bars_start = lines[0].char_count() + 1
   for at, bin in counts.bins {
