@@ -49,3 +49,10 @@ test "the numbers on the screen match the listed cycles" (
 
   expect total == found.listed.size
 }
+
+test "a swing of 0.126° is listed as one that's in its bin" {
+  found = samples.explore_csv("0,20\n1,20.126\n").survey
+  bin = drawn(found.value, 7).last() else panic("no bins")
+  low = degrees.parse_swing(bin[0].cut_text("–").0) else panic("a bound")
+  expect labels.swing(found.listed[0].cycle.swing) == "0.12°" and low <= 0.12
+}
