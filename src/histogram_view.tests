@@ -40,7 +40,7 @@ test "the numbers on the screen match the listed cycles" (
   found = explore([0, 85] + levels.map(level => Int(level)), degrees.Swing(threshold % 50)).survey
   var total = 0
   for words in drawn(found.value, rows)[1..] {
-    bounds = words[0].split_text("–").map(bound => degrees.parse_swing(bound) else panic("a bound"))
+    bounds = words[0].split_text("–").map(bound => read_swing(bound))
     inside = found.listed.filter(item => bounds[0] <= item.cycle.swing < bounds[1])
     expect words[1].to_int() == inside.count(item => item.cycle.is_full())
     expect words[2].to_int() == inside.count(item => not item.cycle.is_full())
@@ -53,6 +53,30 @@ test "the numbers on the screen match the listed cycles" (
 test "a swing of 0.126° is listed as one that's in its bin" {
   found = samples.explore_csv("0,20\n1,20.126\n").survey
   bin = drawn(found.value, 7).last() else panic("no bins")
-  low = degrees.parse_swing(bin[0].cut_text("–").0) else panic("a bound")
+  low = read_swing(bin[0].cut_text("–").0)
   expect labels.swing(found.listed[0].cycle.swing) == "0.12°" and low <= 0.12
 }
+
+type Millionths = Int where 1 <= it <= 999_999
+
+test "the printed swings fall in the printed bins as they're counted" (
+  swings: List<Millionths>,
+  rows: Rows,
+) {
+  scale = each(1, 3, 10, 100)
+  var csv = "0,0\n1,0\n"
+  for at, units in swings {
+    csv.add("{2 * at + 2},{degrees.Degrees.units(units * scale / 10)}\n{2 * at + 3},0\n")
+  }
+
+  found = samples.explore_csv(csv).survey
+  if found.listed.is_empty() { return }
+  printed = found.listed.map(item => read_swing(labels.swing(item.cycle.swing).trim_suffix("°")))
+  for words in drawn(found.value, rows)[1..] {
+    bounds = words[0].split_text("–").map(bound => read_swing(bound))
+    counted = words[1..3].sum(word => word.to_int() else panic("a count"))
+    expect counted == printed.count(swing => bounds[0] <= swing < bounds[1])
+  }
+}
+
+fn read_swing(text: Str) -> degrees.Swing { degrees.parse_swing(text) else panic("not a swing") }
