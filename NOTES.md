@@ -19,7 +19,7 @@
 - A flat peak or valley is at its first sample. The record's first sample and its last extreme count as turning points.
 - Wear depends on the swing alone, and not on the mean temperature or how long it's held. However far the table is extrapolated, one cycle uses at most one whole life.
 - Of cycles with equal wear, the earlier is listed first.
-- A histogram bin includes its lower bound and not its upper one. Its width is chosen to fit the terminal, and a swing is shown rounded down so that it reads as in its bin.
+- A histogram bin includes its lower bound and not its upper one. Its width is a whole number of hundredths of a degree that's chosen to fit the terminal, and a swing is shown rounded down so that it reads as in its bin.
 - Temperatures are kept to a millionth of a degree, and times to a microsecond.
 - A temperature below -273.15 or above 1,000,000 is refused as a sensor's fault. A reading that's blank or NaN is left out, and counted at the top of the screen. Counting and the chart carry straight on across a gap.
 - A time that repeats or goes back is refused, even in a row with no reading. So is a file that mixes seconds, dates with a zone and dates without one. Dates with a zone are shown in UTC, and seconds as days and hours since 0.

@@ -9,6 +9,9 @@ pub type Temperature = Degrees where -273.15 <= it <= 1_000_000
 // The distance between two temperatures.
 pub type Swing = Degrees where 0 <= it <= 1_000_273.15
 
+// The list rounds a swing down to a multiple of this, so the histogram's bounds are multiples too.
+pub const hundredth: Degrees = 0.01
+
 // Reads a number, and rounds it to a millionth of a degree.
 fn parse(text: Str) -> Degrees? {
   Degrees.read(text) else Degrees.from_float(try text.to_float(), :half_even)

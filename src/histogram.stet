@@ -1,5 +1,5 @@
 // Counts cycles by the size of their swing.
-import ./degrees { Degrees }
+import ./degrees { Degrees, hundredth }
 import ./survey { Rated }
 
 pub data Bin { full: Size = 0, half: Size = 0, wear: F64 = 0.0 }
@@ -42,14 +42,15 @@ pub fn of(listed: [Rated], max_bins: BinCount) -> Histogram {
   Histogram { width: Degrees.units(width), bins }
 }
 
-// Returns the first round number that's greater than `limit`.
+// Returns the first round number of hundredths that's greater than `limit`. Both are in units.
 fn round_above(limit: Int) -> Int {
   claim result > limit and result > 0
 
   var scale = 1
   loop {
     for step in [10, 15, 20, 25, 30, 40, 50, 60, 80] {
-      if step * scale > limit { return step * scale }
+      width = step * scale
+      if width > limit and width % hundredth.units == 0 { return width }
     }
 
     scale *= 10

@@ -14,7 +14,8 @@ pub fn temperature(value: F64) -> Text { "{value.to_fixed(2)}°" }
 
 // Rounds down, so that a swing never appears to belong in the histogram's next bin.
 pub fn swing(value: Swing) -> Text {
-  if value < 0.1 { "{degrees.exact(value)}°" } else { temperature(F64(value - value % 0.01)) }
+  if value < 0.1 { return "{degrees.exact(value)}°" }
+  temperature(F64(value - value % degrees.hundredth))
 }
 
 // Writes a share as a percentage, to three figures.
