@@ -64,6 +64,21 @@ test "a heading needn't be UTF-8" {
   expect main() == 0
 }
 
+test "a sensor is chosen by its heading, however the file writes a degree sign" {
+  run_as_written()
+  (sign, note) = (each<List<u8>>([0xb0], [0xc2, 0xb0]), each<List<u8>>([], [0xb0], [0xc2, 0xb0]))
+  Fs.files["pack.csv"] = concat(["t,note,b ", sign, "C\n0,", note, ",20\n1,,27\n"])
+  Env.arguments = ["pack.csv", "life.csv", "--column", "b °C"]
+  Stdin.after(1s, "q")
+  expect main() == 0 and Stdout.out.contains("b °C") and Stdout.out.contains("Heats 7.00°")
+}
+
+test "a number with a byte that isn't UTF-8 is refused" {
+  run_as_written()
+  Fs.files["pack.csv"] = concat(["0,20\n1,2", [u8(each(0x85, 0xa0, 0xb0, 0xb2))], "\n"])
+  expect main() == 1 and Log.lines[0].starts_with("cycles: pack.csv: line 2: ")
+}
+
 test "a bad life table is refused" {
   run_as_written()
   Fs.files["life.csv"] = copy "10,500\n".bytes
