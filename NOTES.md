@@ -26,6 +26,7 @@
 - If the top line doesn't fit, the overview of the window shrinks, and then the sensor's name is cut short. The count of missing readings stays.
 - A number that doesn't fit ends in `…`. The line under the chart first leaves out the window's length.
 - Decimal commas are refused. So is a life table in which a swing repeats, a life is under one cycle, or a larger swing has a longer life.
+- A line that isn't UTF-8 is read as Latin-1, so `--column` can name a heading that has a `°` in either.
 - The first row is a heading if `--column` is given, or else if neither of its first two cells is a number and the first has no digit before its first letter. So `2,5;1,2E+07` is refused, and not skipped.
 - A cycle is drawn under the trace if its peak or valley is in the window, it lasts at least 1/32 of the window, and there's a lane for it. `,` and `.` pass over briefer ones. The closest zoom is four of the record's shortest steps.
 - If both ends of the selected cycle fall in one cell of the chart, it shows `[` while the cursor is on the start, and otherwise `]`.

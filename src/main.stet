@@ -32,11 +32,9 @@ const time_to_stop = 5s
 
 type Failure { message: LogLine }
 
-// Reads a file and parses it. Bytes that aren't UTF-8 are replaced, because loggers often write
-// the ° of a heading in another encoding. A number that has one is still refused.
 fn load<T: Owned>(file: cli.File, parse: fn(Str) -> T fails sheet.Problem) -> T {
   bytes = io.read(file.path()) catch e { fail Failure { message: "{e}" } }
-  parse(bytes.utf8_lossy()) catch problem {
+  parse(sheet.decode(bytes)) catch problem {
     fail Failure { message: "{file}: {system.unquoted_line(problem.message())}" }
   }
 }

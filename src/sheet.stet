@@ -9,6 +9,18 @@ pub fn Problem.message(self) -> Text {
   if @line is some(number) { "line {number}: {@reason}" } else { @reason }
 }
 
+// A line that isn't UTF-8 is read as Latin-1, in which loggers often write the ° of a heading.
+pub fn decode(bytes: [u8]) -> Text {
+  if bytes.utf8() is some(whole) { return whole }
+  var text = ""
+  for line in bytes.split('\n') {
+    if line.utf8() is some(valid) { text.add(valid) } else { text.add(Text.from_latin1(line)) }
+    text.push('\n')
+  }
+
+  text
+}
+
 // Calls `handle` with the line number and the cells of each row. The cells aren't trimmed.
 pub fn each_row(text: Str, handle: fn(Size, [Text]) fails Problem) {
   var rows = csv.reader(text, csv.guess_separator(text)), width: Size? = none
