@@ -146,3 +146,12 @@ test "a very hot label doesn't cover the trace" {
   expect place_of('[', app) == (0, 0) and place_of('┤', app) == (-1, 0)
   expect picture(app)[trace_rows - 1].starts_with("-273.00°┤")
 }
+
+fn status_of(app: Explorer) -> Text { picture(app).last() else panic("no status") }
+
+test "at the closest zoom, it doesn't say to zoom for cycles that have no lane" {
+  var app = explore([0, 100, 10, 80, 30, 60, 40, 70, 20, 90, 5, 110])
+  app.jump_to(:start)
+  for _ in 0..9 { app.window.zoom_in() }
+  expect status_of(app).ends_with("4m 0s in view · no room for 1 more")
+}
