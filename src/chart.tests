@@ -155,3 +155,20 @@ test "at the closest zoom, it doesn't say to zoom for cycles that have no lane" 
   for _ in 0..9 { app.window.zoom_in() }
   expect status_of(app).ends_with("4m 0s in view · no room for 1 more")
 }
+
+type Depth = Int where 1 <= it <= 12
+
+test "the status offers a zoom just when there's one to make, and more to see" (depth: Depth) {
+  // The swings die away and then grow again, so each cycle starts just inside the one before.
+  var app = explore(List.filled_by(2 * depth + 1, at => (at - depth).abs() * (at % 2 * 2 - 1)))
+  for time in copy app.record.times {
+    app.window.jump_to(time)
+    app.window.show_all()
+    for _ in 0..5 {
+      (status, width, hidden) = (status_of(app), app.window.width, lanes.lay_out(app, 4).hidden)
+      app.window.zoom_in()
+      expect status.contains("zoom") == (hidden > 0 and app.window.width < width)
+      expect status.ends_with(" {hidden} more") == (hidden > 0)
+    }
+  }
+}
