@@ -28,7 +28,7 @@
 - Decimal commas are refused. So is a life table in which a swing repeats, a life is under one cycle, or a larger swing has a longer life.
 - A line that isn't UTF-8 is read as Latin-1, so `--column` can name a heading that has a `°` in either.
 - The first row is a heading if `--column` is given, or else if neither of its first two cells is a number and the first has no digit before its first letter. So `2,5;1,2E+07` is refused, and not skipped.
-- A cycle is drawn under the trace if its peak or valley is in the window, it lasts at least 1/32 of the window, and there's a lane for it. `,` and `.` pass over briefer ones. The closest zoom is four of the record's shortest steps.
+- A cycle is drawn under the trace if its peak or valley is in the window, it lasts at least 1/32 of the window, and there's a lane for it. `,` and `.` pass over briefer ones. The closest zoom is four of the record's shortest steps. There the status says "no room" for those that have no lane, and selecting one gives it a lane.
 - If both ends of the selected cycle fall in one cell of the chart, it shows `[` while the cursor is on the start, and otherwise `]`.
 - Changing the threshold keeps the selected cycle, unless that's now noise. Then the top of the list is selected.
 - A file that's refused ends the program with exit code 1, and a wrong option with 2.

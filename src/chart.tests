@@ -153,7 +153,7 @@ test "at the closest zoom, it doesn't say to zoom for cycles that have no lane" 
   var app = explore([0, 100, 10, 80, 30, 60, 40, 70, 20, 90, 5, 110])
   app.jump_to(:start)
   for _ in 0..9 { app.window.zoom_in() }
-  expect status_of(app).ends_with("4m 0s in view · no room for 1 more")
+  expect status_of(app) == "Near 100.00° at 0d 00:01:00 · no room for 1 more"
 }
 
 type Depth = Int where 1 <= it <= 12

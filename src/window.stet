@@ -67,6 +67,8 @@ pub fn Window.slice_start(self, slice: Size, count: Size) -> Time {
   @start() + (@width.mul_div(slice, count, :up) else panic("it's at most the width"))
 }
 
+pub fn Window.can_zoom_in(self) -> Bool { @width > @min_width }
+
 pub fn Window.zoom_in(edit self) { @resize(@width / 2) }
 
 pub fn Window.zoom_out(edit self) { @resize(@width * 2) }
