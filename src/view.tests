@@ -48,6 +48,16 @@ test "the cycles are listed by wear, and extrapolated wear is marked" {
   }
 }
 
+test "in the list, a cycle that heats is red and one that cools is cyan" {
+  var app = explore(nested)
+  runs = press(edit app, "").runs().flat_map(row => row)
+  kinds = runs.filter(run => run.text.trim() is "▲ full" | "▲ half" | "▼ full" | "▼ half")
+  (red, cyan) = (tui.Style { color: :red }, tui.Style { color: :cyan })
+
+  // The first row is selected, and has the list's highlight instead.
+  expect kinds.map(run => run.style) == [cyan, cyan, red, red]
+}
+
 test "the selected cycle is described by the moments that made it" {
   lines = lines_after(explore(nested), down)
   expect lines.has("#2 Cools 30.00° and closes in 6m 0s · life 1,111 cycles")
