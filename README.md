@@ -67,6 +67,7 @@ These hold for the samples and the life table once they're read, and stop short 
 - Each cycle runs between two samples of the record at which the temperature stops rising or falling. Nothing between them is hotter or colder, and its swing is their difference.
 - A full cycle is lifted out of a swing that it interrupts, which goes the other way and is at least as large. It closes at the first sample that's back at its start's temperature, or past it.
 - A half cycle can't close. Either the temperature never gets back to its start's, or it goes further than everything before it, and so interrupts nothing.
+- Each half cycle starts where the one before it ended, and goes the other way. So a pause never splits a swing into two halves.
 - Any two cycles are apart in time, or else one is a full cycle that's inside the other and no larger. So none appears twice.
 - The swings, with full cycles taken twice, add up to exactly all of the record's rising and falling.
 

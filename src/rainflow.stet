@@ -128,6 +128,21 @@ spec fn all_nest(cycles: [Cycle]) -> Bool {
   }
 }
 
+// A half cycle starts where the one before it ended, and goes the other way. So a pause in the
+// middle of a swing can't split it into two smaller ones, which would have less wear.
+spec fn halves_alternate(values: [Temperature], cycles: [Cycle]) -> Bool {
+  every at in 1..cycles.size {
+    if cycles[at - 1].closes_at is none { turns_back(values, cycles[at - 1], cycles[at]) }
+  }
+}
+
+spec fn turns_back(values: [Temperature], half: Cycle, next: Cycle) -> Bool {
+  next.closes_at is none
+    and next.start == half.end
+    and half.start < half.end < next.end < values.size
+    and (values[half.start] < values[half.end]) != (values[next.start] < values[next.end])
+}
+
 // How far the temperature rises and falls in all, over the first `samples` samples.
 pub spec fn travel(values: [Temperature], samples: Int) -> Int {
   if samples < 2 {
@@ -148,6 +163,7 @@ pub fn count(values: [Temperature]) -> List<Cycle> {
   claim every cycle in result { is_paired(values, cycle) }
   claim every cycle in result { closes_at_first_return(values, cycle) }
   claim all_nest(result)
+  claim halves_alternate(values, result)
 
   // No rise or fall is lost, or counted twice.
   claim result.sum(cycle => travel_of(cycle)) == travel(values, values.size)
@@ -187,6 +203,11 @@ pub fn count(values: [Temperature]) -> List<Cycle> {
     invariant all_nest(cycles) and every cycle in cycles { is_real(values, cycle) }
     invariant every cycle in cycles {
       is_lifted_from(open, cycle) or (at <= open.size and is_over_by(cycle, open[at - 1]))
+    }
+
+    invariant halves_alternate(values, cycles)
+    invariant if cycles.last() is some(half) and half.closes_at is none {
+      2 <= at <= open.size and half.start == open[at - 2] and half.end == open[at - 1]
     }
 
     (start, end) = (open[at - 1], open[at])
