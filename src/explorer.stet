@@ -45,6 +45,8 @@ pub type Explorer {
 pub fn Explorer.new(take record: Recording, take joint: LifeTable, threshold: Swing) -> Explorer {
   claim identical(result.record.value, old record) and identical(result.joint.value, old joint)
   claim result.survey.threshold == threshold and result.selected == 0
+  claim result.window.first == result.record.times[0]
+  claim result.window.last == result.record.times[result.record.times.size - 1]
 
   ranked = survey.rank(record.temperatures, joint)
   Explorer {

@@ -18,6 +18,7 @@ const min_steps = 4
 // Shows the whole of a record with these times, which have to rise.
 pub fn Window.new(times: [Time]) -> Window {
   require times.size >= 2 and times[0] < times[times.size - 1]
+  claim result.first == times[0] and result.last == times[times.size - 1]
 
   (first, last) = (times[0], times[times.size - 1])
   var shortest_step = last - first
