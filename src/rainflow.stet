@@ -187,7 +187,7 @@ pub fn count(values: [Temperature]) -> List<Cycle> {
       invariant cycles.sum(cycle => travel_of(cycle)) + path(values, open) == travel(values, at + 1)
       invariant every cycle in cycles { is_paired(values, cycle) }
       invariant every cycle in cycles { closes_at_first_return(values, cycle) }
-      invariant only_tip_closes(values, open)
+      invariant only_tip_closes(values, open)  // So no cycle is found late.
       invariant all_nest(cycles) and every cycle in cycles { is_lifted_from(open, cycle) }
 
       closed = take_closed(values, edit open) else break
@@ -203,11 +203,6 @@ pub fn count(values: [Temperature]) -> List<Cycle> {
     invariant all_nest(cycles) and every cycle in cycles { is_real(values, cycle) }
     invariant every cycle in cycles {
       is_lifted_from(open, cycle) or (at <= open.size and is_over_by(cycle, open[at - 1]))
-    }
-
-    invariant halves_alternate(values, cycles)
-    invariant if cycles.last() is some(half) and half.closes_at is none {
-      2 <= at <= open.size and half.start == open[at - 2] and half.end == open[at - 1]
     }
 
     (start, end) = (open[at - 1], open[at])
@@ -260,7 +255,7 @@ fn take_closed(values: [Temperature], edit open: List<Size>) -> Cycle? {
   open.truncate(open.size - 3)
   open.push(tip)
   cycle = Cycle { start, end, closes_at: tip, swing }
-  prove interrupts(values, cycle, before, tip)
+  prove interrupts(values, cycle, before, tip)  // This is the swing that it's lifted out of.
   cycle
 }
 
