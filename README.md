@@ -9,9 +9,9 @@ A full-screen terminal program that breaks a long temperature record into nested
 The examples are made up. `--noise` is the smallest reversal that counts, which is 0.5 °C unless you say. The terminal has to be at least 72 by 18.
 
 ## The files
-Both are CSV, separated by commas, semicolons or tabs. A row of headings is optional.
+Both are CSV, separated by commas, semicolons or tabs. A row of headings is optional, and doesn't change the order or the units below.
 
-- **The record** has a time and then a temperature in °C. Times are seconds, or ISO 8601 as in `2026-03-01 14:30:00`, and have to rise. If there are several sensors, `--column` picks one by its heading.
+- **The record** has a time and then a temperature in °C. Times are seconds, or ISO 8601 with dashes as in `2026-03-01 14:30:00`, and have to rise. If there are several sensors, `--column` picks one by its heading.
 - **The life table** has two or more rows of a swing in °C, from valley to peak, and the number of such cycles that a joint survives. Life is interpolated on log-log axes, and wear is added up by Miner's rule. A half cycle has half the wear.
 
 ## The screen
