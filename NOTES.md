@@ -1,14 +1,8 @@
 # Notes
 
 ## Open questions
-- **Which rainflow method?** The brief doesn't say. This uses the four-point method, which gives the same totals for each size of swing as ASTM E1049. Where ASTM reports a repeated largest swing as two halves, this reports one full cycle, since it did close.
-- **What does a swing outside the life table cost?** Its life follows the slope of the nearest two rows, and the screen marks it as extrapolated. Treating small swings as free, or large ones as the last row, would understate the wear.
-- **What are a cycle's "both ends"?** They're taken to be its peak and its valley. The moment at which a full cycle closes is shown too.
 - **Should headings be checked?** They're only names now. A life table headed `cycles,swing` is read as swing and then cycles, which turns the example's 0.807% of wear into 31.7%. A column headed `°F` is read as °C. Headings that name another order or unit could be refused.
 - **Is `160.000` in a life table 160 cycles?** It's read so, even between semicolons, where a spreadsheet may mean 160,000. That makes the wear 1,000 times too great. Refusing it would also refuse a life that's really written to three places.
-- **May a time repeat or go back?** It's refused. So a log in local time can't be loaded if it spans the night when the clocks go back, and nor can one that gives each sensor its own row under one timestamp. Those could be taken in the order of their rows.
-- **Should a doubtful record get a warning?** A month with no rows is drawn as a straight line, and isn't counted as missing. A last line that's cut from `45.6` to `4`, with no line break, is read as 4°. A fault code within the limits, such as 9999, is read as a temperature, and the total wear has no `~` however much of it is extrapolated. Each could be flagged on the top lines.
-- **Should noise on a peak be smoothed away?** It isn't, so a blip of 0.4° on a 50° peak makes that swing 50.4°, and adds 2% to its wear with the example's table. Smoothing would mean that a cycle's ends weren't real samples.
 
 ## Rules that must always hold
 1. No swing is lost or counted twice. One that doesn't close is kept as a half cycle.
@@ -20,18 +14,22 @@
 7. A file that can't be understood is refused with its line number, and never guessed at.
 
 ## Other rules
-- A reversal of exactly the threshold counts. Half cycles below it are left out too. Noise on top of a real peak still makes that swing larger, since the record isn't smoothed.
+- Cycles are counted by the four-point method. So a repeated largest swing is one full cycle, where ASTM E1049 reports two halves.
+- A cycle's "both ends" are its peak and its valley. The moment at which a full cycle closes is shown too.
+- The life of a swing outside the life table follows the slope of the nearest two rows.
+- A reversal of exactly the threshold counts. Half cycles below it are left out too. Peaks aren't smoothed, so noise on top of a real peak still makes that swing larger.
 - A flat peak or valley is at its first sample. The record's first sample and its last extreme count as turning points.
 - Wear depends on the swing alone, and not on the mean temperature or how long it's held. However far the table is extrapolated, one cycle uses at most one whole life.
 - Of cycles with equal wear, the earlier is listed first.
 - A histogram bin includes its lower bound and not its upper one. Its width is a whole number of hundredths of a degree that's chosen to fit the terminal, and a swing is shown rounded down so that it reads as in its bin.
 - Temperatures are kept to a millionth of a degree, and times to a microsecond.
-- A temperature below -273.15 or above 1,000,000 is refused as a sensor's fault. A reading that's blank or NaN is left out, and counted at the top of the screen. Counting and the chart carry straight on across a gap.
-- A time that repeats or goes back is refused, even in a row with no reading. So is a file that mixes seconds, dates with a zone and dates without one. Dates with a zone are shown in UTC, and seconds as days and hours since 0.
+- A temperature below -273.15 or above 1,000,000 is refused as a sensor's fault. A fault code within those limits, such as 9999, is read as a temperature. A reading that's blank or NaN is left out, and counted at the top of the screen. Counting and the chart carry straight on across a gap, and a stretch with no rows isn't counted as missing.
+- A last line with no line break is read like any other, so one that's cut from `45.6` to `4` is 4°.
+- A time that repeats or goes back is refused, even in a row with no reading, or where each sensor has its own row. So is a file that mixes seconds, dates with a zone and dates without one. Dates with a zone are shown in UTC, and seconds as days and hours since 0.
 - If the top line doesn't fit, the overview of the window shrinks, and then the sensor's name is cut short. The count of missing readings stays.
 - A number that doesn't fit ends in `…`. The line under the chart first leaves out the window's length.
 - A time that's only digits is seconds, even if it looks like the date `20260301`.
-- Decimal commas are refused. So is a life table in which a swing repeats, a life is under one cycle, or a larger swing has a longer life.
+- Decimal commas are refused, where they can be told from separators. So is a life table in which a swing repeats, a life is under one cycle, or a larger swing has a longer life.
 - A line that isn't UTF-8 is read as Latin-1, so `--column` can name a heading that has a `°` in either.
 - The first row is a heading if `--column` is given, or else if neither of its first two cells is a number and the first has no digit before its first letter. So `2,5;1,2E+07` is refused, and not skipped.
 - A cycle is drawn under the trace if its peak or valley is in the window, it lasts at least 1/32 of the window, and there's a lane for it. `,` and `.` pass over briefer ones. The closest zoom is four of the record's shortest steps. There the status says "no room" for those that have no lane, and selecting one gives it a lane.

@@ -66,6 +66,15 @@ test "decimal commas are refused" {
   expect refusal("t,T\n0,20,5\n1,21,5\n") == "line 2: this row has 3 cells, but the first has 2"
 }
 
+test "a gap, a fault code within the limits and a last line that's cut are read as they stand" {
+  record = parse("0,20\n2592000,9999\n2592001,4")
+  expect record.temperatures == [20, 9999, 4] and record.missing == 0
+}
+
+test "with no headings, a decimal comma in every row looks like another column" {
+  expect parse("0,20,5\n1,21,5\n").temperatures == [20, 21]
+}
+
 test "a damaged first row isn't taken for a heading" {
   expect refusal("0x,20\n1,21\n2,22\n").starts_with(`line 1: "0x" isn't a number of seconds`)
   expect refusal("0,2x\n1,21\n2,22\n").starts_with(`line 1: "2x" isn't a temperature`)
