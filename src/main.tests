@@ -98,3 +98,43 @@ test "a negative threshold is refused" {
   Env.arguments = ["pack.csv", "life.csv", "--noise=-1"]
   expect main() == 2 and Stdout.out.is_empty()
 }
+
+const usual_record = "0,20\n1,40\n"
+const usual_table = "10,1000\n20,250\n"
+
+// Runs the program on these files, and quits if it starts. Returns the exit code.
+fn run_on(record: [u8], joint: [u8]) -> u8 {
+  run_as_written()
+  Fs.files["pack.csv"] = copy record
+  Fs.files["life.csv"] = copy joint
+  Stdin.after(1s, "q")
+  main()
+}
+
+fn shows_wear(wear: Str) -> Bool { Stdout.out.contains("Wear {wear} of life") }
+
+// The one message is this, and nothing was drawn.
+fn only_says(message: Str) -> Bool { Log.lines == ["cycles: {message}"] and Stdout.out.is_empty() }
+
+test "a life table with its cycles first is refused" {
+  (first, second) = each(("Cycles to failure", "dT"), ("N_f", "range"), ("cycles", "swing"))
+  expect run_on(usual_record, "{first},{second}\n1000,10\n250,20\n") == 1
+  expect only_says("life.csv: line 1: \"{first}\" names the life, but the swing comes first")
+}
+
+test "a life table of amplitudes or reversals is refused" {
+  (headings, cell) = each(
+    ("Amplitude (°C),cycles", "Amplitude (°C)"),
+    ("swing,Reversals to failure", "Reversals to failure"),
+  )
+  expect run_on(usual_record, "{headings}\n{usual_table}") == 1
+  expect only_says(
+    "life.csv: line 1: \"{cell}\" names halves, "
+      + "but the table takes whole swings, from valley to peak, and whole cycles"
+  )
+}
+
+test "a life table's other headings don't change the wear" {
+  headings = each("", "swing of the cycles,life\n", "cycle range (K),Nf\n", "range,count\n")
+  expect run_on(usual_record, headings + usual_table) == 0 and shows_wear("0.200%")
+}
