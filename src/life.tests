@@ -1,3 +1,5 @@
+import unicode
+
 // Life falls with the square of the swing up to 20, and with its cube from there.
 const bent = "swing, cycles\n10, 40000\n20, 1e4\n40, 1250\n"
 
@@ -104,4 +106,61 @@ test "so is a number that makes none, even in the first row" {
 test "a first row with two bad numbers isn't taken for a heading" {
   expect refusal("80,5;4,8E+02\n10;160000\n20;26000\n")
     == "line 1: \"80,5\" isn't a possible swing of more than 0 °C"
+}
+
+// What a column holds. An amplitude is half of a swing, and a cycle has two reversals.
+type Quantity = swing | amplitude | cycles | reversals
+
+// Some of the swing's have a word for the life inside a longer word.
+fn headings_for(quantity: Quantity) -> List<Text> {
+  match quantity {
+    :swing => ["swing", "ΔT", "cycle range", "Spanne", "Ån", "lifetime range", "halfamplitude"]
+    :amplitude => ["amplitude", "amplitudes"]
+    :cycles => ["cycles", "life", "N", "Nf"]
+    :reversals => ["reversals", "life in reversals"]
+  }
+}
+
+fn cell_for(quantity: Quantity, swing: Int, cycles: Int) -> Int {
+  match quantity {
+    :swing => swing
+    :amplitude => swing / 2
+    :cycles => cycles
+    :reversals => cycles * 2
+  }
+}
+
+// The ways in which a heading may be dressed up.
+type Case = as_is | lower | upper
+data Dress { heading: u8, frame: u8, case: Case }
+
+const frames = ["#", " # ", "#_50", "T2#", "joint #", "(#)", "#/1", "test—#—mean"]
+
+fn Dress.of(self, quantity: Quantity) -> Text {
+  headings = headings_for(quantity)
+  text = frames[@frame % frames.size].replace("#", headings[@heading % headings.size])
+  match @case {
+    :as_is => text
+    :lower => unicode.lower(text)
+    :upper => unicode.upper(text)
+  }
+}
+
+test "a table that does what its headings say has its writer's lives, or is refused" (
+  left: Dress,
+  right: Dress,
+) {
+  (size, life) = (each(Quantity.swing, :amplitude), each(Quantity.cycles, :reversals))
+  (first, second) = each((size, life), (life, size))
+  var text = "\n{left.of(first)},{right.of(second)}\n"
+  for (swing, cycles) in [(10, 1000), (20, 250)] {
+    text.add("{cell_for(first, swing, cycles)},{cell_for(second, swing, cycles)}\n")
+  }
+
+  if first is :swing and second is :cycles {
+    expect has_life(parse(text), 10, 1000.0) and has_life(parse(text), 20, 250.0)
+  } else {
+    at_fault = if first is :swing { right.of(second) } else { left.of(first) }
+    expect refusal(text).starts_with("line 2: \"{at_fault.trim()}\" ")
+  }
 }
