@@ -1,7 +1,7 @@
 # Notes
 
 ## Open questions
-- **Should headings be checked?** They're only names now. A life table headed `cycles,swing` is read as swing and then cycles, which turns the example's 0.807% of wear into 31.7%. A column headed `°F` is read as °C. Headings that name another order or unit could be refused.
+- **Should headings be checked?** A column headed `°F` is read as °C.
 - **Is `160.000` in a life table 160 cycles?** It's read so, even between semicolons, where a spreadsheet may mean 160,000. That makes the wear 1,000 times too great. Refusing it would also refuse a life that's really written to three places.
 
 ## Rules that must always hold
@@ -12,6 +12,7 @@
 5. Reversals smaller than my noise threshold add no wear, and all the others do.
 6. The list starts with the greatest wear, and a jump to either end of a cycle puts that end on the screen.
 7. A file that can't be understood is refused with its line number, and never guessed at.
+8. A file that's refused for its headings never shows a wear. In any other file, the headings make no difference to a column's cycles and wear.
 
 ## Other rules
 - Cycles are counted by the four-point method. So a repeated largest swing is one full cycle, where ASTM E1049 reports two halves.
@@ -30,6 +31,7 @@
 - A number that doesn't fit ends in `…`. The line under the chart first leaves out the window's length.
 - A time that's only digits is seconds, even if it looks like the date `20260301`.
 - Decimal commas are refused, where they can be told from separators. So is a life table in which a swing repeats, a life is under one cycle, or a larger swing has a longer life.
+- A word in a heading is a run of letters of any alphabet, so `N_f` has the word `N`, and `Spanne` doesn't. A refusal for a heading quotes one cell, even if both are at fault.
 - A line that isn't UTF-8 is read as Latin-1, so `--column` can name a heading that has a `°` in either.
 - The first row is a heading if `--column` is given, or else if neither of its first two cells is a number and the first has no digit before its first letter. So `2,5;1,2E+07` is refused, and not skipped.
 - A cycle is drawn under the trace if its peak or valley is in the window, it lasts at least 1/32 of the window, and there's a lane for it. `,` and `.` pass over briefer ones. The closest zoom is four of the record's shortest steps. There the status says "no room" for those that have no lane, and selecting one gives it a lane.

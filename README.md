@@ -14,7 +14,13 @@ Both are CSV, separated by commas, semicolons or tabs. A row of headings is opti
 - **The record** has a time and then a temperature in °C. Times are seconds, or ISO 8601 with dashes as in `2026-03-01 14:30:00`, and have to rise. If there are several sensors, `--column` picks one by its heading.
 - **The life table** has two or more rows of a swing in °C, from valley to peak, and the number of such cycles that a joint survives. Life is interpolated on log-log axes, and wear is added up by Miner's rule. A half cycle has half the wear.
 
+### Files that would be misread
+These are refused, with the file, the line and the cell at fault, and exit code 1. Capitals make no difference.
+- A life table whose first heading has the word `cycles`, `life`, `N` or `Nf`, and whose second has none of them. The swing comes first.
+- A life table with the word `amplitude`, `amplitudes` or `reversals` in either heading. It takes whole swings and whole cycles.
+
 ### Limits
+- Only the headings above are noticed. A file with no headings, or with ones such as `temp_F` or `time (ms)`, is taken to be in the usual order, in °C and in seconds.
 - A log that spans a clock change needs its times written with their zone, as in `2026-10-25T02:30+01:00`. Without it, the hour that repeats is refused, and the hour that's skipped looks like a gap.
 - A last line that's cut inside a number can't be detected: `45.6` cut to `4` is read as 4 °C.
 - Nor can a decimal comma in every row of a record that's separated by commas and has no headings. The row `0,20,5` is read as 20 °C and a second sensor.

@@ -1,5 +1,6 @@
 // The table of how many swings of each size a joint should survive, and the wear that follows.
 import ./degrees { Swing }
+import ./heading
 import ./sheet { Problem }
 
 type Row { line: Size, swing: Swing, cycles: F64 }
@@ -21,8 +22,12 @@ pub fn parse(text: Str) -> LifeTable {
     [swing, cycles] = cells
       else fail Problem { line, reason: "a row needs just a swing and a number of cycles" }
 
-    is_heading = is_first and sheet.is_heading(swing, cycles)
-    if not is_heading { rows.push(parse_row(line, swing.trim(), cycles.trim())) }
+    if is_first and sheet.is_heading(swing, cycles) {
+      check_headings(line, swing.trim(), cycles.trim())
+    } else {
+      rows.push(parse_row(line, swing.trim(), cycles.trim()))
+    }
+
     is_first = false
   })
 
@@ -33,6 +38,20 @@ pub fn parse(text: Str) -> LifeTable {
   rows.sort_by(row => row.swing)
   for at in 1..rows.size { check_order(rows[at - 1], rows[at]) }
   LifeTable { rows }
+}
+
+// Refuses headings which say that the columns aren't what they'd be read as.
+fn check_headings(line: Size, first: Str, second: Str) {
+  if heading.names_life(first) and not heading.names_life(second) {
+    fail Problem { line, reason: "\"{first}\" names the life, but the swing comes first" }
+  }
+
+  for cell in [first, second] {
+    if heading.names_halves(cell) {
+      needed = "the table takes whole swings, from valley to peak, and whole cycles"
+      fail Problem { line, reason: "\"{cell}\" names half swings or half cycles, but {needed}" }
+    }
+  }
 }
 
 fn parse_row(line: Size, swing_text: Str, cycles_text: Str) -> Row {

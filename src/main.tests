@@ -129,7 +129,7 @@ test "a life table of amplitudes or reversals is refused" {
   )
   expect run_on(usual_record, "{headings}\n{usual_table}") == 1
   expect only_says(
-    "life.csv: line 1: \"{cell}\" names halves, "
+    "life.csv: line 1: \"{cell}\" names half swings or half cycles, "
       + "but the table takes whole swings, from valley to peak, and whole cycles"
   )
 }
