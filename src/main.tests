@@ -138,3 +138,33 @@ test "a life table's other headings don't change the wear" {
   headings = each("", "swing of the cycles,life\n", "cycle range (K),Nf\n", "range,count\n")
   expect run_on(usual_record, headings + usual_table) == 0 and shows_wear("0.200%")
 }
+
+fn with_a_room(sign: [u8]) -> List<u8> {
+  concat(["time,cell ", sign, "C,room (", sign, "F)\n0,20,68\n1,40,104\n"])
+}
+
+test "a sensor in Fahrenheit is refused when it's chosen, however the file writes a degree sign" {
+  Env.arguments = ["pack.csv", "life.csv", "--column", "room (°F)"]
+  expect run_on(with_a_room(each<List<u8>>([0xb0], [0xc2, 0xb0])), usual_table) == 1
+  expect only_says(`pack.csv: line 1: "room (°F)" says Fahrenheit, but °C is needed`)
+}
+
+test "it doesn't matter when another is in use" {
+  expect run_on(with_a_room("°"), usual_table) == 0 and shows_wear("0.200%")
+}
+
+test "a second column in Fahrenheit is refused" {
+  cell = each("T_degF", "cell [f]")
+  expect run_on("time,{cell}\n{usual_record}", usual_table) == 1
+  expect only_says("pack.csv: line 1: \"{cell}\" says Fahrenheit, but °C is needed")
+}
+
+test "so is a life table's swing" {
+  expect run_on(usual_record, "swing [degF],cycles\n{usual_table}") == 1
+  expect only_says(`life.csv: line 1: "swing [degF]" says Fahrenheit, but °C is needed`)
+}
+
+test "a heading that only has an F is taken to be in °C" {
+  record = "{each("time,Cell F", "time,90°front", "time (ms),temp_F")}\n{usual_record}"
+  expect run_on(record, usual_table) == 0 and shows_wear("0.200%")
+}
