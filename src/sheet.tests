@@ -28,3 +28,58 @@ test "a heading may have digits in it, or be blank" {
   expect life_outcome("{heading}\n{rows}") == life_outcome(rows)
   expect record_outcome("{heading}\n{rows}") == "[500.000000, 40.000000] and 0 missing"
 }
+
+const units = ["°F", "degF", "deg F", "℉", "(F)", "[F]", "Fahrenheit"]
+
+// A piece of a heading. A unit that runs on into a word, as in `90°front`, isn't one.
+data Piece { before: u8, unit: u8, after: u8, is_upper: Bool, runs_on: Bool }
+type Heading = List<Piece> where it.size <= 3
+
+fn pick(choices: [Str], number: u8) -> Str { choices[number % choices.size] }
+
+fn written(pieces: Heading) -> Text {
+  var text = "cell"
+  for piece in pieces {
+    unit = pick(units, piece.unit)
+    text.add(pick(["", " ", "_", " F ", " 90", " °C "], piece.before))
+    text.add(if piece.is_upper { unit.upper_ascii() } else { unit.lower_ascii() })
+    text.add(
+      pick(
+        if piece.runs_on { ["ront", "X", "ühler", "温"] } else { [" ", "2", "_", "—"] },
+        piece.after,
+      )
+    )
+  }
+
+  text.trim()
+}
+
+fn is_fahrenheit(pieces: Heading) -> Bool { pieces.any(piece => not piece.runs_on) }
+
+test "of several sensors, the one in use is read as °C, or is refused if it's in Fahrenheit" (
+  time: Heading,
+  sensors: [Heading; 3],
+) {
+  names = List.filled_by(3, at => "T{at} {written(sensors[at])}")
+  text = "\n{written(time)},{names.join(",")}\n0,20,21,22\n1,40,41,42\n"
+  chosen = each<Int?>(none, 0, 1, 2)
+  at = chosen else 0
+  record = recording.parse(text, chosen.map(number => names[number][..])) catch problem {
+    expect is_fahrenheit(sensors[at])
+    expect problem.message().starts_with("line 2: \"{names[at]}\" ")
+    return
+  }
+
+  expect not is_fahrenheit(sensors[at])
+  expect record.temperatures.map(value => F64(value)) == [F64(20 + at), F64(40 + at)]
+}
+
+test "so is a life table's swing" (swing: Heading, cycles: Heading) {
+  rows = "10;500\n20;40\n"
+  outcome = life_outcome("{written(swing)};{written(cycles)}\n{rows}")
+  if is_fahrenheit(swing) {
+    expect outcome == "\"{written(swing)}\" says Fahrenheit, but °C is needed"
+  } else {
+    expect outcome == life_outcome(rows)
+  }
+}
