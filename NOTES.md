@@ -1,7 +1,6 @@
 # Notes
 
 ## Open questions
-- **Should headings be checked?** A column headed `°F` is read as °C.
 - **Is `160.000` in a life table 160 cycles?** It's read so, even between semicolons, where a spreadsheet may mean 160,000. That makes the wear 1,000 times too great. Refusing it would also refuse a life that's really written to three places.
 
 ## Rules that must always hold

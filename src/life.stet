@@ -52,6 +52,8 @@ fn check_headings(line: Size, first: Str, second: Str) {
       fail Problem { line, reason: "\"{cell}\" names half swings or half cycles, but {needed}" }
     }
   }
+
+  heading.check_unit(line, first)
 }
 
 fn parse_row(line: Size, swing_text: Str, cycles_text: Str) -> Row {

@@ -1,6 +1,7 @@
 // A record of one sensor's temperatures, and how it's read from CSV.
 import ./clock { Time }
 import ./degrees { Temperature }
+import ./heading
 import ./sheet { Problem }
 
 // A sample is known by its index in `times` and `temperatures`.
@@ -62,6 +63,7 @@ fn Reader.read_heading(edit self, line: Size, cells: [Text], sensor: Str?) -> Bo
   }
 
   @sensor = cells[@column].trim()
+  heading.check_unit(line, @sensor)
   true
 }
 
