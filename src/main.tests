@@ -168,3 +168,22 @@ test "a heading that only has an F is taken to be in °C" {
   record = "{each("time,Cell F", "time,90°front", "time (ms),temp_F")}\n{usual_record}"
   expect run_on(record, usual_table) == 0 and shows_wear("0.200%")
 }
+
+test "a life that may have a thousands point is refused, whatever the separator" {
+  (joint, line, cell, plainly) = each(
+    ("swing;cycles\n10;1.000\n20;250\n", 2, "1.000", "1000 or 1"),
+    ("10,1000\n20,250.000\n", 2, "250.000", "250000 or 250"),
+    ("10;160.000\n20;26.000\n40;3.800\n60;1.150\n", 1, "160.000", "160000 or 160"),
+    ("10\t1000\n20\t15.625\n", 2, "15.625", "15625 or 15.6250"),
+  )
+  expect run_on(usual_record, joint) == 1
+  expect only_says(
+    "life.csv: line {line}: \"{cell}\" could be read in two ways, "
+      + "with a thousands point or a decimal point. Write {plainly}"
+  )
+}
+
+test "other numbers may have three places" {
+  record = each(usual_record, "0.000,20.000\n1.000,40.000\n")
+  expect run_on(record, "10.000,1000.000\n20.000,2.500e2\n") == 0 and shows_wear("0.200%")
+}
