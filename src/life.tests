@@ -164,3 +164,52 @@ test "a table that does what its headings say has its writer's lives, or is refu
     expect refusal(text).starts_with("line 2: \"{at_fault.trim()}\" ")
   }
 }
+
+// Returns the life that's read from a cell, or none if it's refused.
+fn life_in(cell: Str, separator: Str = ";") -> F64? {
+  joint = parse("10{separator}1e15\n20{separator}{cell}\n") catch _ { return none }
+  joint.rows[1].cycles
+}
+
+type Whole = Int where 1 <= it <= 999_999_999
+type Digits = Int where 1 <= it <= 9
+
+// Keeps the first few digits, so that short numbers are as likely as long ones.
+fn shortened(whole: Whole, digits: Digits) -> Int {
+  "{whole}".first_bytes(digits).to_int() else panic("those are digits")
+}
+
+test "a whole life is read as its writer meant it or is refused, however it's grouped" (
+  whole: Whole,
+  digits: Digits,
+) {
+  cycles = shortened(whole, digits)
+  cell = cycles.with_commas().replace(",", each("", ".", ",", " ", "'"))
+  found = life_in(each(" {cell} ", "\"{cell}\""), ";")
+  expect found == if cell == "{cycles}" { F64(cycles) } else { none }
+}
+
+test "a decimal life is refused just if a whole one could look the same" (
+  whole: Whole,
+  digits: Digits,
+  fraction: Whole,
+) {
+  before = shortened(whole, digits)
+  after = fraction.zero_pad(9).last_bytes(each(1..=6))
+  cell = "{before}.{after}"
+  grouped = "{before}{after}".to_int()?.with_commas().replace(",", ".")
+  separator = each(",", ";", "\t")
+  expect life_in(cell, separator) == if grouped == cell { none } else { cell.to_float() }
+  expect life_in("{cell}e0", separator) == cell.to_float()
+}
+
+type Thousands = Int where 1_000 <= it <= 999_999
+
+test "each way of writing it that the refusal offers is read as one of its meanings" (
+  cycles: Thousands,
+) {
+  cell = cycles.with_commas().replace(",", ".")
+  message = refusal("10;{cell}\n20;1\n")
+  offers = message.cut_text("Write ").1 else ""
+  expect offers.split_text(" or ").map(offer => life_in(offer)) == [F64(cycles), cell.to_float()]
+}
