@@ -1,8 +1,5 @@
 # Notes
 
-## Open questions
-- **Is `160.000` in a life table 160 cycles?** It's read so, even between semicolons, where a spreadsheet may mean 160,000. That makes the wear 1,000 times too great. Refusing it would also refuse a life that's really written to three places.
-
 ## Rules that must always hold
 1. No swing is lost or counted twice. One that doesn't close is kept as a half cycle.
 2. A cycle points to the moments that made it: a real peak and a real valley of my record.
@@ -11,7 +8,7 @@
 5. Reversals smaller than my noise threshold add no wear, and all the others do.
 6. The list starts with the greatest wear, and a jump to either end of a cycle puts that end on the screen.
 7. A file that can't be understood is refused with its line number, and never guessed at.
-8. A file that's refused for its headings never shows a wear. In any other file, the headings make no difference to a column's cycles and wear.
+8. A file that's refused for its headings, or for a life that could be read in two ways, never shows a wear. In any other file, the headings make no difference to a column's cycles and wear.
 
 ## Other rules
 - Cycles are counted by the four-point method. So a repeated largest swing is one full cycle, where ASTM E1049 reports two halves.
@@ -31,6 +28,7 @@
 - A time that's only digits is seconds, even if it looks like the date `20260301`.
 - Decimal commas are refused, where they can be told from separators. So is a life table in which a swing repeats, a life is under one cycle, or a larger swing has a longer life.
 - A word in a heading is a run of letters of any alphabet, so `N_f` has the word `N`, and `Spanne` doesn't. A refusal for a heading quotes one cell, even if both are at fault.
+- A life with a sign or an exponent, such as `+1.500` or `2.500e2`, is a decimal even with three places.
 - A line that isn't UTF-8 is read as Latin-1, so `--column` can name a heading that has a `°` in either.
 - The first row is a heading if `--column` is given, or else if neither of its first two cells is a number and the first has no digit before its first letter. So `2,5;1,2E+07` is refused, and not skipped.
 - A cycle is drawn under the trace if its peak or valley is in the window, it lasts at least 1/32 of the window, and there's a lane for it. `,` and `.` pass over briefer ones. The closest zoom is four of the record's shortest steps. There the status says "no room" for those that have no lane, and selecting one gives it a lane.

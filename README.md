@@ -19,6 +19,7 @@ These are refused, with the file, the line and the cell at fault, and exit code 
 - A life table whose first heading has the word `cycles`, `life`, `N` or `Nf`, and whose second has none of them. The swing comes first.
 - A life table with the word `amplitude`, `amplitudes` or `reversals` in either heading. It takes whole swings and whole cycles.
 - A file in Fahrenheit, which isn't converted. That's when the heading of the record's column in use, or of the life table's swing, has `°F`, `degF`, `deg F`, `℉`, `(F)`, `[F]` or `Fahrenheit`, with no letter straight after it.
+- A life that's written as one to three digits, a point and three digits, whatever the separator. For `160.000`, write `160000` or `160`. Swings and temperatures may have three places.
 
 ### Limits
 - Only the headings above are noticed. A file with no headings, or with ones such as `temp_F` or `time (ms)`, is taken to be in the usual order, in °C and in seconds.

@@ -60,6 +60,7 @@ fn parse_row(line: Size, swing_text: Str, cycles_text: Str) -> Row {
   swing = parse_swing(swing_text)
     else fail Problem { line, reason: "\"{swing_text}\" isn't a possible swing of more than 0 °C" }
 
+  check_point(line, cycles_text)
   cycles = parse_cycles(cycles_text)
     else fail Problem { line, reason: "\"{cycles_text}\" isn't a number of cycles of 1 or more" }
 
@@ -69,6 +70,18 @@ fn parse_row(line: Size, swing_text: Str, cycles_text: Str) -> Row {
 fn parse_swing(text: Str) -> Swing? {
   swing = try degrees.parse_swing(text)
   if swing > 0 { swing } else { none }
+}
+
+// Refuses a life such as `160.000`, since many countries write a point between the thousands.
+fn check_point(line: Size, text: Str) {
+  (before, some(after)) = text.cut('.') else return
+  if not (1 <= before.size <= 3 and after.size == 3) { return }
+  whole = "{before}{after}".parse_digits(10) else return
+
+  // With any other number of places, it can only be a decimal.
+  decimal = if after.ends_with("0") { text.without_trailing_zeros() } else { "{text}0" }
+  ways = "in two ways, with a thousands point or a decimal point"
+  fail Problem { line, reason: "\"{text}\" could be read {ways}. Write {whole} or {decimal}" }
 }
 
 fn parse_cycles(text: Str) -> F64? {

@@ -73,7 +73,7 @@ fn modeled_life(points: [Point], tenths: Int) -> F64 {
 
 test "any table gives the model's life, and no less wear for a larger swing" (steps: Steps) {
   points = points_of(steps)
-  joint = parse(points.reversed().map(point => "{point.tenths}e-1,{point.cycles}\n").join(""))
+  joint = parse(points.reversed().map(point => "{point.tenths}e-1,{point.cycles}e0\n").join(""))
   var previous = 0.0
   for tenths in 1..points[points.size - 1].tenths + 100 {
     (wear, modeled) =

@@ -185,5 +185,6 @@ test "a life that may have a thousands point is refused, whatever the separator"
 
 test "other numbers may have three places" {
   record = each(usual_record, "0.000,20.000\n1.000,40.000\n")
-  expect run_on(record, "10.000,1000.000\n20.000,2.500e2\n") == 0 and shows_wear("0.200%")
+  expect run_on(record, "10.000,1000.000\n20.000,{each("2.500e2", "+250.000")}\n") == 0
+    and shows_wear("0.200%")
 }
