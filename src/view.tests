@@ -1,3 +1,6 @@
+import ./life
+import ./recording
+import ./sheet
 import ./samples { explore, explore_csv, nested }
 import ./screens { down, left, lines_after, press, right, shift_left, shift_right, shows, up }
 
@@ -71,6 +74,39 @@ test "the threshold's keys change the totals" {
     == "Wear 0.430% of life · 1 full + 2 half cycles · noise < 20°"
   expect lines_after(explore(nested, 10), "><")[1].contains("2 full + 2 half")
   expect shows(lines_after(explore(nested, 50), ">"), "No swing reaches the noise threshold.")
+}
+
+// Returns the total as it's shown after these keys.
+fn total_after(take app: Explorer, keys: Str = "") -> Text {
+  lines_after(app, keys)[1].cut_text(" · ").0
+}
+
+// The life table covers swings from 10° to 20°, and n degrees use n² / 100,000 of the life.
+fn with_short_table(csv: Str, threshold: degrees.Swing = 0.5) -> Explorer {
+  Explorer.new(recording.parse(csv), life.parse("10,1000\n20,250"), threshold)
+}
+
+test "a total of which a ninth is extrapolated is marked, until that's noise" {
+  csv = "0,0\n1,10\n2,5\n3,20\n"
+  expect total_after(with_short_table(csv), each("", "+l", "2+hh", ">>>>", ">>>>><"))
+    == "Wear ~0.225% of life"
+  expect total_after(with_short_table(csv), ">>>>>") == "Wear 0.200% of life"
+  expect total_after(with_short_table(csv, 30)) == "Wear 0% of life"
+}
+
+test "a total is marked for swings above the table too, but not for a small share" {
+  expect total_after(with_short_table("0,0\n1,40\n")) == "Wear ~0.800% of life"
+  expect total_after(with_short_table("0,0\n1,10\n2,6\n3,20\n")) == "Wear 0.216% of life"
+}
+
+const example_record: [u8] = embed "../examples/pack.csv"
+const example_table: [u8] = embed "../examples/life.csv"
+
+test "the example's total is only marked once it has a fault code" {
+  (csv, joint) = (sheet.decode(example_record), life.parse(sheet.decode(example_table)))
+  expect total_after(Explorer.new(recording.parse(csv), joint, 0.5)) == "Wear 0.807% of life"
+  faulty = csv.replace("2026-01-05 00:10,5.41", "2026-01-05 00:10,9999")
+  expect total_after(Explorer.new(recording.parse(faulty), joint, 0.5)) == "Wear ~101% of life"
 }
 
 test "a digit visits that rank, and the brackets jump to its ends" {
