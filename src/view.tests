@@ -1,8 +1,9 @@
+import ./astm
 import ./life
 import ./recording
-import ./sheet
 import ./samples { explore, explore_csv, nested }
 import ./screens { down, left, lines_after, press, right, shift_left, shift_right, shows, up }
+import ./sheet
 
 test "the top of the screen sums up the record" {
   lines = lines_after(explore(nested))
@@ -97,6 +98,34 @@ test "a total of which a ninth is extrapolated is marked, until that's noise" {
 test "a total is marked for swings above the table too, but not for a small share" {
   expect total_after(with_short_table("0,0\n1,40\n")) == "Wear ~0.800% of life"
   expect total_after(with_short_table("0,0\n1,10\n2,6\n3,20\n")) == "Wear 0.216% of life"
+}
+
+type Mild = Int where 0 <= it <= 22
+type Key = Int where 0 <= it <= 10
+
+test "the total is marked just if over a tenth is extrapolated, whatever keys are pressed" (
+  levels: List<Mild>,
+  choices: List<Key>,
+) {
+  values = [0, 15] + levels.map(level => Int(level))
+  csv = List.filled_by(values.size, at => "{at},{values[at]}\n").join("")
+  var app = with_short_table(csv, each(1, 5))
+  keys = choices.first_items(12).map(key => "+-0hlHLn]<>"[key..key + 1]).join("")
+  line = press(edit app, keys).text().lines()[1]
+
+  // Wear goes by the square of the swing, so the model needs only whole numbers.
+  halves = astm.half_swings(values).filter(swing => F64(swing) >= F64(app.survey.threshold))
+  outside = halves.filter(swing => swing < 10 or swing > 20)
+  expect line.starts_with("Wear ~")
+    == (outside.sum(swing => swing * swing) * 10 > halves.sum(swing => swing * swing))
+}
+
+test "exactly a tenth isn't marked, however the sums are rounded, and a little more is" {
+  // A swing of a third of the size has a ninth of the wear.
+  small = degrees.Swing.units(each(34..=66) * 100_000)
+  expect not total_after(with_short_table("0,0\n1,{small * 3}\n2,{small * 2}\n")).contains("~")
+  more = small * 2 - degrees.Swing.units(1)
+  expect total_after(with_short_table("0,0\n1,{small * 3}\n2,{more}\n")).contains("~")
 }
 
 const example_record: [u8] = embed "../examples/pack.csv"
