@@ -9,6 +9,7 @@
 6. The list starts with the greatest wear, and a jump to either end of a cycle puts that end on the screen.
 7. A file that can't be understood is refused with its line number, and never guessed at.
 8. A file that's refused for its headings, or for a life that could be read in two ways, never shows a wear. In any other file, the headings make no difference to a column's cycles and wear.
+9. The total has a `~` just when more than a tenth of it is extrapolated, wherever I pan or zoom. It follows the noise threshold, and a total of 0 has none.
 
 ## Other rules
 - Cycles are counted by the four-point method. So a repeated largest swing is one full cycle, where ASTM E1049 reports two halves.
@@ -17,6 +18,7 @@
 - A reversal of exactly the threshold counts. Half cycles below it are left out too. Peaks aren't smoothed, so noise on top of a real peak still makes that swing larger.
 - A flat peak or valley is at its first sample. The record's first sample and its last extreme count as turning points.
 - Wear depends on the swing alone, and not on the mean temperature or how long it's held. However far the table is extrapolated, one cycle uses at most one whole life.
+- An extrapolated share that's over a tenth by less than one part in a billion counts as a tenth, so that rounding can't put a `~` on an exact tie.
 - Of cycles with equal wear, the earlier is listed first.
 - A histogram bin includes its lower bound and not its upper one. Its width is a whole number of hundredths of a degree that's chosen to fit the terminal, and a swing is shown rounded down so that it reads as in its bin.
 - Temperatures are kept to a millionth of a degree, and times to a microsecond.

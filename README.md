@@ -9,7 +9,7 @@ A full-screen terminal program that breaks a long temperature record into nested
 The examples are made up. `--noise` is the smallest reversal that counts, which is 0.5 °C unless you say. The terminal has to be at least 72 by 18.
 
 ## The files
-Both are CSV, separated by commas, semicolons or tabs. A row of headings is optional, and doesn't change the order or the units below.
+Both are CSV, separated by commas, semicolons or tabs. A row of headings is optional. It can't change the order or the units below, but a file whose headings ask for others may be refused.
 
 - **The record** has a time and then a temperature in °C. Times are seconds, or ISO 8601 with dashes as in `2026-03-01 14:30:00`, and have to rise. If there are several sensors, `--column` picks one by its heading.
 - **The life table** has two or more rows of a swing in °C, from valley to peak, and the number of such cycles that a joint survives. Life is interpolated on log-log axes, and wear is added up by Miner's rule. A half cycle has half the wear.
@@ -56,7 +56,7 @@ Near 44.72° at 2026-01-07 14:10:00 · 1d 8h in view · zoom for 6 more
 n p by wear  [ ] its ends  + - zoom  ← → pan  < > noise  ? help  q quit
 ```
 
-Under the trace, each bar is a cycle from its valley ▼ to its peak ▲ or back, one lane below the cycle that it interrupts. Dots follow a full cycle until it closes, and a thin bar is a half cycle. Zooming in uncovers briefer and deeper ones. The list and the histogram always cover the whole record. `~` marks wear that's extrapolated beyond the life table.
+Under the trace, each bar is a cycle from its valley ▼ to its peak ▲ or back, one lane below the cycle that it interrupts. Dots follow a full cycle until it closes, and a thin bar is a half cycle. Zooming in uncovers briefer and deeper ones. The list and the histogram always cover the whole record. `~` marks wear that's extrapolated beyond the life table. The total has one, as in `Wear ~101% of life`, when the listed cycles outside the table give more than a tenth of it.
 
 | Key | What it does |
 |-|-|
@@ -87,6 +87,7 @@ These hold for the samples and the life table once they're read, and stop short 
 **Wear and the list**
 - The listed cycles are just those of the whole record that reach the noise threshold, wherever the window is. The total wear is worked out from those alone.
 - A full cycle's wear is the life table's for its swing, and a half cycle's is half of that. A swing that's in the table has exactly its row's life. Any other's is worked out from the rows on each side of it, or the two at the nearer end. That arithmetic is only tested.
+- The extrapolated part of the total is added up from just the listed cycles whose swing is outside the life table, wherever the window is. Whether that earns a `~` is only tested.
 - The list runs from the greatest wear to the least, and of cycles with equal wear the earlier is first.
 - Each of the histogram's bins counts exactly the listed full and half cycles of its size. Every listed cycle is in a bin, and there are no more bins than were asked for.
 
@@ -106,6 +107,7 @@ These hold for the samples and the life table once they're read, and stop short 
 - Which of two equally hot peaks, or equally cold valleys, a cycle gets, and that a flat one is at its first sample. That's compared with a slow model.
 - That the totals for each size of swing are those of ASTM E1049, and that the threshold acts like taking out the noise first. Both are compared with a separate model of that standard.
 - The log-log line between and beyond the table's rows, against a model, and that a larger swing never wears less. Adding up the wear, in all and for each bin.
-- That a file's numbers are read as they're written, a good file is accepted, and a bad one is refused with the right line.
+- That a file's numbers are read as they're written, a good file is accepted, and a bad one is refused with the right line. That includes the refusals for headings and for a thousands point, and that they show no wear.
+- That the total has a `~` just when more than a tenth of it is extrapolated, against a model and at exact ties.
 - Everything about drawing, including the chart's marks and scales, the histogram's printed numbers and the lanes of the bars, and which key does what.
 - The built program on a pseudo-terminal, with 90 days of samples whose cycles are known.

@@ -35,6 +35,12 @@ pub type Explorer {
   claim survey.is_in_order(@ranked.value) and survey.is_in_order(@survey.listed)
   claim every item in @survey.listed { item.wear <= @survey.listed[0].wear }
 
+  // What's extrapolated depends only on the list and the life table, so it follows the threshold.
+  claim identical(
+    @survey.extrapolated,
+    @survey.listed.sum(item => if @joint.covers(item.cycle.swing) { 0.0 } else { item.wear }),
+  )
+
   claim @selected < max(@survey.listed.size, 1)
   claim every method {
     identical(@record, old @record)
@@ -51,7 +57,7 @@ pub fn Explorer.new(take record: Recording, take joint: LifeTable, threshold: Sw
   ranked = survey.rank(record.temperatures, joint)
   Explorer {
     window: Window.new(record.times),
-    survey: Frozen.of(Survey.new(ranked, threshold)),
+    survey: Frozen.of(Survey.new(ranked, joint, threshold)),
     ranked: Frozen.of(ranked),
     record: Frozen.of(record),
     joint: Frozen.of(joint),
@@ -167,7 +173,7 @@ fn Explorer.set_threshold(edit self, threshold: Swing) {
   }
 
   previous = @selection()?.cycle
-  kept = Survey.new(@ranked.value, threshold)
+  kept = Survey.new(@ranked.value, @joint.value, threshold)
   @selected = kept.listed.find_where(item => item.cycle == previous) else 0
   @survey = Frozen.of(kept)
 }

@@ -55,13 +55,15 @@ pub type Survey {
   pub readonly listed: List<Rated>,
   pub readonly full_cycles: Size,
   pub readonly wear: F64,
+  // The part of `wear` that comes from swings outside the life table.
+  pub readonly extrapolated: F64,
 }
   // Noise isn't listed, and the totals come from nothing but the list.
   claim every item in @listed { item.cycle.swing >= @threshold }
   claim identical(@wear, total_wear(@listed))
   claim @full_cycles == @listed.count(item => item.cycle.is_full())
 
-pub fn Survey.new(ranked: [Rated], threshold: Swing) -> Survey {
+pub fn Survey.new(ranked: [Rated], joint: LifeTable, threshold: Swing) -> Survey {
   claim result.threshold == threshold
   claim identical(result.listed, ranked.filter(item => item.cycle.swing >= threshold))
 
@@ -70,11 +72,18 @@ pub fn Survey.new(ranked: [Rated], threshold: Swing) -> Survey {
     threshold,
     full_cycles: listed.count(item => item.cycle.is_full()),
     wear: total_wear(listed),
+    extrapolated: listed.sum(item => if joint.covers(item.cycle.swing) { 0.0 } else { item.wear }),
     listed,
   }
 }
 
 pub fn Survey.half_cycles(self) -> Size { @listed.size - @full_cycles }
+
+// Wear is rounded at each step, so a share of exactly a tenth can come out a little over.
+const rounding = 1e-9
+
+// Returns true if more than a tenth of the wear is extrapolated.
+pub fn Survey.is_guess(self) -> Bool { @extrapolated * 10.0 > @wear * (1.0 + rounding) }
 
 // Adds the smallest first, so that rounding doesn't lose them.
 fn total_wear(ranked: [Rated]) -> F64 {

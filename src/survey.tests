@@ -7,7 +7,7 @@ type Threshold = Int where 0 <= it <= 13
 fn square_law() -> LifeTable { life.parse("1,1000000\n100,100") }
 
 fn survey_of(values: [Int], threshold: Swing) -> Survey {
-  Survey.new(rank(values.map(value => Temperature(value)), square_law()), threshold)
+  Survey.new(rank(values.map(value => Temperature(value)), square_law()), square_law(), threshold)
 }
 
 fn millionths(wear: F64) -> Int {
@@ -27,7 +27,8 @@ test "of cycles with equal wear, the earliest is first" {
 
 test "a reversal of just the threshold counts, and a smaller one doesn't" {
   ranked = rank([20.1, 30.4, 30.1, 40], square_law())
-  expect Survey.new(ranked, 0.3).full_cycles == 1 and Survey.new(ranked, 0.300001).full_cycles == 0
+  expect Survey.new(ranked, square_law(), 0.3).full_cycles == 1
+  expect Survey.new(ranked, square_law(), 0.300001).full_cycles == 0
 }
 
 test "a record of nothing but noise has no wear" {

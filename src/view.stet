@@ -115,9 +115,10 @@ fn show_overview(window: Window, columns: Size) {
 fn show_totals(found: Survey) {
   cycles =
     "{found.full_cycles.with_commas()} full + {found.half_cycles().with_commas()} half cycles"
+  mark = if found.is_guess() { "~" } else { "" }
   ui.styled_text(
     [
-      Run { text: "Wear {labels.percent(found.wear)} of life", style: palette.strong },
+      Run { text: "Wear {mark}{labels.percent(found.wear)} of life", style: palette.strong },
       Run { text: " · {cycles} · noise < {degrees.exact(found.threshold)}°" },
     ],
     wraps: false,

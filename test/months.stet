@@ -30,5 +30,8 @@ fn main() {
   // That's the 89, and on each of the 180 ramps, 10,800 dips but for the 25 at its foot.
   program.expect_after("<<<<", "1,939,589 full + 2 half cycles · noise < 0.05°")
   program.expect_after("", "1,939,500")  // the histogram's first bin
+
+  // The dips are of 0.099°, far below the life table, and use 1.9% of the life between them.
+  program.expect_after("", "Wear ~18.7% of life")
   program.quit()
 }
