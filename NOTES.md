@@ -10,6 +10,10 @@
 7. A file that can't be understood is refused with its line number, and never guessed at.
 8. A file that's refused for its headings, or for a life that could be read in two ways, never shows a wear. In any other file, the headings make no difference to a column's cycles and wear.
 9. The total has a `~` just when more than a tenth of it is extrapolated, wherever I pan or zoom. It follows the noise threshold, and a total of 0 has none.
+10. The cycles, histogram and wear are exactly those of the same file with the set-aside readings left blank.
+11. Undoing an `x` gives back exactly the cycles and wear that I'd have without it.
+12. Adding the line that's printed when I quit to the same command sets aside exactly the same readings.
+13. My files are never written to.
 
 ## Other rules
 - Cycles are counted by the four-point method. So a repeated largest swing is one full cycle, where ASTM E1049 reports two halves.
@@ -21,11 +25,11 @@
 - An extrapolated share that's over a tenth by less than one part in a billion counts as a tenth, so that rounding can't put a `~` on an exact tie.
 - Of cycles with equal wear, the earlier is listed first.
 - A histogram bin includes its lower bound and not its upper one. Its width is a whole number of hundredths of a degree that's chosen to fit the terminal, and a swing is shown rounded down so that it reads as in its bin.
-- Temperatures are kept to a millionth of a degree, and times to a microsecond.
-- A temperature below -273.15 or above 1,000,000 is refused as a sensor's fault. A fault code within those limits, such as 9999, is read as a temperature. A reading that's blank or NaN is left out, and counted at the top of the screen. Counting and the chart carry straight on across a gap, and a stretch with no rows isn't counted as missing.
+- Temperatures are kept to a millionth of a degree, and times to a microsecond. They're rounded before they're compared with a limit or a stretch.
+- A temperature below -273.15 or above 1,000,000 is refused as a sensor's fault, even in a stretch that's skipped, unless it's beyond `--min` or `--max`. A word such as `inf` is always refused. A fault code within that range, such as 9999, is read as a temperature. A reading that's blank or NaN is left out, and counted at the top of the screen. Counting and the chart carry straight on across a gap, and a stretch with no rows isn't counted as missing.
 - A last line with no line break is read like any other, so one that's cut from `45.6` to `4` is 4°.
 - A time that repeats or goes back is refused, even in a row with no reading, or where each sensor has its own row. So is a file that mixes seconds, dates with a zone and dates without one. Dates with a zone are shown in UTC, and seconds as days and hours since 0.
-- If the top line doesn't fit, the overview of the window shrinks, and then the sensor's name is cut short. The count of missing readings stays.
+- If the top line doesn't fit, the overview of the window shrinks, and then the sensor's name is cut short. If it wouldn't fit even with no name, the record's length is left out. The counts of missing and set-aside readings stay.
 - A number that doesn't fit ends in `…`. The line under the chart first leaves out the window's length.
 - A time that's only digits is seconds, even if it looks like the date `20260301`.
 - Decimal commas are refused, where they can be told from separators. So is a life table in which a swing repeats, a life is under one cycle, or a larger swing has a longer life.
@@ -36,4 +40,8 @@
 - A cycle is drawn under the trace if its peak or valley is in the window, it lasts at least 1/32 of the window, and there's a lane for it. `,` and `.` pass over briefer ones. The closest zoom is four of the record's shortest steps. There the status says "no room" for those that have no lane, and selecting one gives it a lane.
 - If both ends of the selected cycle fall in one cell of the chart, it shows `[` while the cursor is on the start, and otherwise `]`.
 - Changing the threshold keeps the selected cycle, unless that's now noise. Then the top of the list is selected.
+- The chart runs from the first kept reading to the last, so a set-aside reading outside those is counted but has no `×`.
+- After `x` or `u`, the window moves or narrows only to stay within the kept readings, and never widens. If it's then closer than the closest zoom, it's the closest until the next change. The next move centers it on the cursor again.
+- The mark stays through a `u`, and through an `x` that's refused. The reason for a refusal shows until the next key.
+- The line that's printed on quitting gives dates with a zone in UTC. It isn't printed when a signal, such as SIGTERM, stops the program.
 - A file that's refused ends the program with exit code 1, and a wrong option with 2.
