@@ -13,13 +13,26 @@ pub type Swing = Degrees where 0 <= it <= 1_000_273.15
 pub const hundredth: Degrees = 0.01
 
 // Reads a number, and rounds it to a millionth of a degree.
-fn parse(text: Str) -> Degrees? {
+pub fn parse(text: Str) -> Degrees? {
   Degrees.read(text) else Degrees.from_float(try text.to_float(), :half_even)
 }
 
 pub fn parse_temperature(text: Str) -> Temperature? { Temperature.of(try parse(text)) }
 
 pub fn parse_swing(text: Str) -> Swing? { Swing.of(try parse(text)) }
+
+pub type Side = below | at | above
+
+// Says which side of a limit a number is on, however large it is. Returns none for any other text.
+pub fn compare(text: Str, limit: Degrees) -> Side? {
+  if parse(text) is some(value) {
+    return if value < limit { :below } else if value > limit { :above } else { :at }
+  }
+
+  // If it's only too large to hold, it can be read once its digits are all 0.
+  _ = try text.bytes.map(byte => if byte.is_digit() { u8('0') } else { byte }).to_float()
+  if text.starts_with("-") { :below } else { :above }
+}
 
 // Returns every digit of a value, and no zeros after its last one.
 pub fn exact(value: Degrees) -> Text { value.text().without_trailing_zeros() }

@@ -8,11 +8,12 @@ import screen_io { ScreenIo }
 import system
 import terminal
 import extra/term_ui as ui
-import ./degrees { Swing }
+import ./degrees { Degrees, Swing }
 import ./explorer { Explorer }
 import ./life
 import ./recording
 import ./sheet
+import ./sieve { Rules }
 import ./view
 
 // Explores the heating and cooling cycles in a temperature record.
@@ -21,10 +22,19 @@ data Options {
   life: cli.File,      // CSV rows of a swing in °C and the cycles that a joint survives
   noise: Swing = 0.5,  // ignore reversals smaller than this
   column: Text?,       // the heading of the temperatures, if they aren't in the second column
+  min: Degrees?,       // set aside readings below this
+  max: Degrees?,       // set aside readings above this
 }
+  where not (min is some(lowest) and max is some(highest) and lowest > highest),
+    "--min is above --max"
 
 Options is cli.Cli {
-  record as "RECORD", life as "LIFE", noise as "-n --noise DEGREES", column as "-c --column NAME"
+  record as "RECORD",
+  life as "LIFE",
+  noise as "-n --noise DEGREES",
+  column as "-c --column NAME",
+  min as "--min DEGREES",
+  max as "--max DEGREES"
 }
 
 // How long the program has to finish after a signal such as SIGTERM.
@@ -57,7 +67,8 @@ fn run_on_screen(edit app: Explorer) -> ui.Ending {
 fn run(options: Options) -> ui.Ending {
   // The table is small, so a mistake in it is reported before the long wait for the record.
   joint = load(options.life, life.parse)
-  record = load(options.record, text => recording.parse(text, options.column))
+  rules = Rules { min: options.min, max: options.max }
+  record = load(options.record, text => recording.parse(text, options.column, rules))
   var app = Explorer.new(record, joint, options.noise)
   run_on_screen(edit app)
 }

@@ -188,3 +188,53 @@ test "other numbers may have three places" {
   expect run_on(record, "10.000,1000.000\n20.000,{each("2.500e2", "+250.000")}\n") == 0
     and shows_wear("0.200%")
 }
+
+// Runs the program on rows that are separated by " / ", and types the keys. A full cycle of n
+// degrees uses n² / 1,000 percent of the life. Returns the exit code.
+fn run_with(rows: Str, options: Str, keys: Str = "q") -> u8 {
+  run_as_written()
+  Fs.files["pack.csv"] = copy rows.replace(" / ", "\n").bytes
+  Fs.files["life.csv"] = copy "1,100000\n100,10\n".bytes
+  Env.arguments = "pack.csv life.csv {options}".words().map(word => Text(word))
+  Stdout.out.clear()
+  Stdin.after(1s, keys)
+  main()
+}
+
+fn has_drawn(texts: [Str]) -> Bool { texts.all(text => Stdout.out.contains(text)) }
+
+fn with_fault(code: Str) -> Text { "0,20 / 1,40 / 2,{code} / 3,30 / 4, / 5,50" }
+
+test "with no limits, nothing is set aside" {
+  expect run_with(with_fault("-127"), "") == 0
+  expect shows_wear("~29.8%") and not has_drawn(["set aside"])
+}
+
+test "a reading beyond a limit is set aside" {
+  expect run_with(with_fault(each("-127", "-9999")), each("--min -40", "--min 20 --max 50")) == 0
+  expect has_drawn([
+    "4 samples over 5s · 1 missing · 1 set aside",
+    "Wear 0.550% of life",
+    " · 1 full + 1 half cycles",
+    "50.00°┤",
+    "20.00°┤",
+  ])
+}
+
+test "a bad reading that isn't beyond a limit is still refused" {
+  (code, options) = each(("-9999", "--max 125"), ("oops", "--min -40 --max 125"))
+  expect run_with(with_fault(code), options) == 1
+  expect only_says("pack.csv: line 3: \"{code}\" isn't a temperature from -273.15 to 1,000,000 °C")
+}
+
+test "if fewer than two readings are left, it says how many were set aside" {
+  (options, count) = each(("--min 45", 4), ("--min 40 --max 40", 4), ("--min 99", 5))
+  expect run_with(with_fault("-127"), options) == 1
+  expect only_says("pack.csv: a record needs at least two temperatures, but {count} were set aside")
+}
+
+test "a rule that makes no sense is a wrong option" {
+  (options, message) = each(("--min 50 --max 40", "--min is above --max"), ("--max hot", "--max"))
+  expect run_with(with_fault("-127"), options) == 2
+  expect Stdout.out.is_empty() and Log.lines[0].contains(message)
+}

@@ -3,8 +3,9 @@ import ./clock { Time }
 import ./degrees { Temperature }
 import ./heading
 import ./sheet { Problem }
+import ./sieve { Rules }
 
-// A sample is known by its index in `times` and `temperatures`.
+// A sample is a reading that's kept. It's known by its index in `times` and `temperatures`.
 pub type Recording {
   pub readonly sensor: Text,
   pub readonly clock: clock.Clock,
@@ -12,6 +13,8 @@ pub type Recording {
   pub readonly temperatures: List<Temperature>,
   // How many rows were left out because they had no reading.
   pub readonly missing: Size,
+  // The times of the readings that are set aside, in order.
+  pub readonly aside: List<Time>,
 } where times.size == temperatures.size and times.size >= 2 and times[0] < times[times.size - 1]
   // Finding a sample by its time depends on this.
   claim are_rising(@times)
@@ -20,22 +23,27 @@ spec fn are_rising(times: [Time]) -> Bool { times.strictly_sorted((a, b) => a < 
 
 // Reads rows that begin with a time. The temperature is in the column whose heading is `sensor`,
 // or else in the second.
-pub fn parse(text: Str, sensor: Str? = none) -> Recording {
+pub fn parse(text: Str, sensor: Str? = none, rules: Rules = Rules {}) -> Recording {
   var reader = Reader {}, is_first = true
   sheet.each_row(text, (line, cells) => {
     is_heading = is_first and reader.read_heading(line, cells, sensor)
-    if not is_heading { reader.read_sample(line, cells) }
+    if not is_heading { reader.read_sample(line, cells, rules) }
     is_first = false
   })
 
-  Reader { sensor: name, clock: some(kind), times, temperatures, missing, .. } =
-    take reader else fail too_short()
-  if times.size < 2 { fail too_short() }
-  Recording { sensor: name, clock: kind, times, temperatures, missing }
+  Reader { sensor: name, clock: some(kind), times, temperatures, missing, aside, .. } =
+    take reader else fail too_short(0)
+  if times.size < 2 { fail too_short(aside.size) }
+  Recording { sensor: name, clock: kind, times, temperatures, missing, aside }
 }
 
-fn too_short() -> Problem {
-  Problem { reason: "a record needs at least two temperatures" }
+fn too_short(set_aside: Size) -> Problem {
+  var reason = "a record needs at least two temperatures"
+  if set_aside > 0 {
+    reason.add(", but {set_aside.with_noun("was", "were")} set aside")
+  }
+
+  Problem { reason }
 }
 
 type Reader {
@@ -47,6 +55,7 @@ type Reader {
   times: List<Time> = [],
   temperatures: List<Temperature> = [],
   missing: Size = 0,
+  aside: List<Time> = [],
 }
   claim are_rising(@times) and every time in @times { @latest is some(last) and time <= last }
 
@@ -81,7 +90,7 @@ fn column_named(name: Str, line: Size, headings: [Text]) -> Size {
   at + 1
 }
 
-fn Reader.read_sample(edit self, line: Size, cells: [Text]) {
+fn Reader.read_sample(edit self, line: Size, cells: [Text], rules: Rules) {
   time = @read_time(line, cells[0].trim())
   reading = cells[@column].trim()
   if reading.is_empty() or reading.equals_no_case_ascii("nan") {
@@ -89,6 +98,7 @@ fn Reader.read_sample(edit self, line: Size, cells: [Text]) {
     return
   }
 
+  if rules.is_beyond_limits(reading) { return @aside.push(time) }
   temperature = degrees.parse_temperature(reading) else fail Problem {
     line,
     reason: "\"{reading}\" isn't a temperature from -273.15 to 1,000,000 °C",

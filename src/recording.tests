@@ -100,3 +100,28 @@ test "any temperatures read back as they were written" (values: List<Temperature
 }
 
 test "no text causes a panic" (text: Text) { _ = refusal(text) }
+
+test "a reading at a limit stays, and one beyond it is set aside" {
+  text = "0,19.999999\n1,20\n2,\n3,50\n4,50.000001\n"
+  record = parse(text, rules: Rules { min: 20, max: 50 })
+  expect record.temperatures == [20, 50] and record.aside == [0, 4_000_000] and record.missing == 1
+  expect parse(text, rules: Rules { min: 20 }).aside == [0]
+  expect parse(text, rules: Rules { max: 50 }).aside == [4_000_000]
+}
+
+test "a number of any size is set aside beyond a limit, and is otherwise still refused" {
+  size = each("1000001", "9.9e37", "99999999999999999999", "1e999")
+  (hot, cold) = ("0,20\n1,{size}\n2,21\n", "0,20\n1,-{size}\n2,21\n")
+  expect parse(hot, rules: Rules { max: 125 }).aside == [1_000_000]
+  expect parse(cold, rules: Rules { min: -40 }).aside == [1_000_000]
+  expect parse(hot, rules: Rules { min: -40 }) fails Problem { line: some(2), .. }
+  expect parse(cold, rules: Rules { max: 125 }) fails Problem { line: some(2), .. }
+}
+
+test "wide limits don't let in what isn't a temperature" {
+  text = "0,20\n1,{each("-9999", "2e6", "inf", "-inf", "-", "1e999x")}\n2,21\n"
+  expect parse(text, rules: Rules { min: -9999, max: 2_000_000 }) fails Problem {
+    line: some(2),
+    ..,
+  }
+}

@@ -96,6 +96,7 @@ fn title(record: Recording, columns: Size) -> List<Run> {
   length = labels.duration(record.times[record.times.size - 1] - record.times[0])
   var facts = " · {record.times.size.with_noun("sample")} over {length}"
   if record.missing > 0 { facts.add(" · {record.missing.with_commas()} missing") }
+  if record.aside.size > 0 { facts.add(" · {record.aside.size.with_commas()} set aside") }
   if record.clock is :utc { facts.add(" · UTC") }
   name = if record.sensor.is_empty() { "Temperature" } else { record.sensor[..] }
   room = max(columns - tui.display_width(facts), 0)
