@@ -18,12 +18,13 @@ import ./view
 
 // Explores the heating and cooling cycles in a temperature record.
 data Options {
-  record: cli.File,    // CSV rows of a time and a temperature in °C
-  life: cli.File,      // CSV rows of a swing in °C and the cycles that a joint survives
-  noise: Swing = 0.5,  // ignore reversals smaller than this
-  column: Text?,       // the heading of the temperatures, if they aren't in the second column
-  min: Degrees?,       // set aside readings below this
-  max: Degrees?,       // set aside readings above this
+  record: cli.File,      // CSV rows of a time and a temperature in °C
+  life: cli.File,        // CSV rows of a swing in °C and the cycles that a joint survives
+  noise: Swing = 0.5,    // ignore reversals smaller than this
+  column: Text?,         // the heading of the temperatures, if they aren't in the second column
+  min: Degrees?,         // set aside readings below this
+  max: Degrees?,         // set aside readings above this
+  spike: sieve.Height?,  // set aside a reading that's more than this above or below both neighbours
 }
   where not (min is some(lowest) and max is some(highest) and lowest > highest),
     "--min is above --max"
@@ -34,7 +35,8 @@ Options is cli.Cli {
   noise as "-n --noise DEGREES",
   column as "-c --column NAME",
   min as "--min DEGREES",
-  max as "--max DEGREES"
+  max as "--max DEGREES",
+  spike as "--spike DEGREES"
 }
 
 // How long the program has to finish after a signal such as SIGTERM.
@@ -67,7 +69,7 @@ fn run_on_screen(edit app: Explorer) -> ui.Ending {
 fn run(options: Options) -> ui.Ending {
   // The table is small, so a mistake in it is reported before the long wait for the record.
   joint = load(options.life, life.parse)
-  rules = Rules { min: options.min, max: options.max }
+  rules = Rules { min: options.min, max: options.max, spike: options.spike }
   record = load(options.record, text => recording.parse(text, options.column, rules))
   var app = Explorer.new(record, joint, options.noise)
   run_on_screen(edit app)

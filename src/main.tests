@@ -234,7 +234,22 @@ test "if fewer than two readings are left, it says how many were set aside" {
 }
 
 test "a rule that makes no sense is a wrong option" {
-  (options, message) = each(("--min 50 --max 40", "--min is above --max"), ("--max hot", "--max"))
+  (options, message) = each(
+    ("--min 50 --max 40", "--min is above --max"),
+    ("--max hot", "--max"),
+    ("--spike 0", "has to be more than 0"),
+    ("--spike -1", "has to be more than 0"),
+  )
   expect run_with(with_fault("-127"), options) == 2
   expect Stdout.out.is_empty() and Log.lines[0].contains(message)
+}
+
+test "a spike is set aside" {
+  (rows, options, count, wear) = each(
+    ("0,20 / 1,85 / 2,-127 / 3,25 / 4,44", "--min -40 --spike 59", 2, "0.288%"),
+    ("0,20 / 1,85 / 2,-127 / 3,25 / 4,44", "--min -40 --spike 60", 1, "4.09%"),
+    ("0,85 / 1,20 / 2,85 / 3,85 / 4,20", "--spike 10", 1, "2.11%"),
+    ("0,20 / 1,60 / 2,100 / 3,20", "--spike 30", 1, "1.60%"),
+  )
+  expect run_with(rows, options) == 0 and has_drawn(["· {count} set aside"]) and shows_wear(wear)
 }

@@ -31,6 +31,7 @@ pub fn parse(text: Str, sensor: Str? = none, rules: Rules = Rules {}) -> Recordi
     is_first = false
   })
 
+  reader.set_aside(rules.find_spikes(reader.temperatures))
   Reader { sensor: name, clock: some(kind), times, temperatures, missing, aside, .. } =
     take reader else fail too_short(0)
   if times.size < 2 { fail too_short(aside.size) }
@@ -126,6 +127,35 @@ fn Reader.read_time(edit self, line: Size, text: Str) -> Time {
   @clock = kind
   @latest = time
   time
+}
+
+fn Reader.set_aside(edit self, is_bad: [Bool]) {
+  if is_bad.has(true) {
+    (@times, @temperatures) = sift(@times, @temperatures, is_bad, edit @aside)
+  }
+}
+
+// Returns the readings that aren't bad, and adds the times of the others to `aside`.
+fn sift(
+  times: [Time],
+  temperatures: [Temperature],
+  is_bad: [Bool],
+  edit aside: List<Time>,
+) -> (List<Time>, List<Temperature>) {
+  var kept_times = List<Time>(), kept_temperatures = List<Temperature>()
+  kept_times.reserve(times.size)
+  kept_temperatures.reserve(times.size)
+  for at, time in times {
+    if is_bad[at] {
+      aside.push(time)
+    } else {
+      kept_times.push(time)
+      kept_temperatures.push(temperatures[at])
+    }
+  }
+
+  aside.sort()
+  (kept_times, kept_temperatures)
 }
 
 // Returns true if the sample `to` is warmer than the sample `from`.

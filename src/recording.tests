@@ -125,3 +125,12 @@ test "wide limits don't let in what isn't a temperature" {
     ..,
   }
 }
+
+test "spikes are judged all together, by the nearest readings that are there" {
+  rules = Rules { spike: 30 }
+  expect parse("0,20\n1,\n2,90\n3,NaN\n4,21", rules: rules).temperatures == [20, 21]
+  expect parse("0,20\n1,90\n2,21\n3,91\n4,22", rules: rules).temperatures == [20, 22]
+  expect parse("0,20\n1,60\n2,100\n3,20", rules: rules).temperatures == [20, 60, 20]
+  expect parse("0,85\n1,20\n2,85\n3,85\n4,20", rules: rules).aside == [1_000_000]
+  expect parse("0,\n1,90\n2,20\n3,20\n4,90\n5,", rules: rules).aside == []
+}
