@@ -1,4 +1,5 @@
 // The times in a record, and the three ways in which a file can write them.
+import time
 import zone
 
 type Seconds = Decimal(6)
@@ -24,6 +25,21 @@ pub fn parse(text: Str) -> (Clock, Time)? {
   written.offset = written.offset else 0
   moment = try written.moment()
   (kind, try Time.of(moment.micros()))
+}
+
+// Writes a time so that `parse` gives it back exactly.
+pub fn write(kind: Clock, at: Time) -> Text {
+  match kind {
+    :elapsed => Seconds.units(at).text().without_trailing_zeros()
+    :local => date_and_time(at)
+    :utc => "{date_and_time(at)}Z"
+  }
+}
+
+fn date_and_time(at: Time) -> Text {
+  written = time.format(Moment.epoch() + at * 1us)
+  (minute, some(seconds)) = written.trim_suffix("Z").cut_last(':') else panic("it has seconds")
+  "{minute}:{seconds.without_trailing_zeros()}"
 }
 
 expect parse("90.5") == (:elapsed, 90_500_000)

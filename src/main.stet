@@ -14,6 +14,7 @@ import ./life
 import ./recording
 import ./sheet
 import ./sieve { Rules }
+import ./stretch { Skip }
 import ./view
 
 // Explores the heating and cooling cycles in a temperature record.
@@ -25,6 +26,7 @@ data Options {
   min: Degrees?,         // set aside readings below this
   max: Degrees?,         // set aside readings above this
   spike: sieve.Height?,  // set aside a reading that's more than this above or below both neighbours
+  skip: List<Skip>,      // set aside the readings from one time to another, both included
 }
   where not (min is some(lowest) and max is some(highest) and lowest > highest),
     "--min is above --max"
@@ -36,18 +38,28 @@ Options is cli.Cli {
   column as "-c --column NAME",
   min as "--min DEGREES",
   max as "--max DEGREES",
-  spike as "--spike DEGREES"
+  spike as "--spike DEGREES",
+  skip as "--skip FROM/TO"
 }
 
 // How long the program has to finish after a signal such as SIGTERM.
 const time_to_stop = 5s
 
-type Failure { message: LogLine }
+type Failure { message: LogLine, exit_code: u8 = 1 }
 
-fn load<T: Owned>(file: cli.File, parse: fn(Str) -> T fails sheet.Problem) -> T {
+fn load<T: Owned>(file: cli.File, parse: fn(Str) -> T fails sheet.Problem | sieve.OtherClock) -> T {
   bytes = io.read(file.path()) catch e { fail Failure { message: "{e}" } }
-  parse(sheet.decode(bytes)) catch problem {
-    fail Failure { message: "{file}: {system.unquoted_line(problem.message())}" }
+  parse(sheet.decode(bytes)) catch e {
+    match e {
+      sheet.Problem(problem) => fail Failure {
+        message: "{file}: {system.unquoted_line(problem.message())}",
+      }
+      sieve.OtherClock(other) => {
+        reason =
+          "--skip has {other.given.description}, but the record has {other.needed.description}"
+        fail Failure { message: system.unquoted_line(reason), exit_code: 2 }
+      }
+    }
   }
 }
 
@@ -69,7 +81,7 @@ fn run_on_screen(edit app: Explorer) -> ui.Ending {
 fn run(options: Options) -> ui.Ending {
   // The table is small, so a mistake in it is reported before the long wait for the record.
   joint = load(options.life, life.parse)
-  rules = Rules { min: options.min, max: options.max, spike: options.spike }
+  rules = Rules { min: options.min, max: options.max, spike: options.spike, skips: options.skip }
   record = load(options.record, text => recording.parse(text, options.column, rules))
   var app = Explorer.new(record, joint, options.noise)
   run_on_screen(edit app)
@@ -77,7 +89,10 @@ fn run(options: Options) -> ui.Ending {
 
 fn main() -> u8 {
   options = cli.read<Options>("cycles") catch e { return cli.report(e) }
-  ending = run(options) catch failure { return io.report(1, "cycles: {failure.message}") }
+  ending = run(options) catch failure {
+    return io.report(failure.exit_code, "cycles: {failure.message}")
+  }
+
   match ending {
     :quit => 0
     :interrupted => 130  // as a shell reports Ctrl-C

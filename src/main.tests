@@ -211,7 +211,9 @@ test "with no limits, nothing is set aside" {
 }
 
 test "a reading beyond a limit is set aside" {
-  expect run_with(with_fault(each("-127", "-9999")), each("--min -40", "--min 20 --max 50")) == 0
+  options =
+    each("--min -40", "--min 20 --max 50", "--min -40 --skip 2/2 --skip 3.5/4.5 --skip 90/99")
+  expect run_with(with_fault(each("-127", "-9999")), options) == 0
   expect has_drawn([
     "4 samples over 5s · 1 missing · 1 set aside",
     "Wear 0.550% of life",
@@ -222,13 +224,24 @@ test "a reading beyond a limit is set aside" {
 }
 
 test "a bad reading that isn't beyond a limit is still refused" {
-  (code, options) = each(("-9999", "--max 125"), ("oops", "--min -40 --max 125"))
+  (code, options) = each(
+    ("-9999", "--max 125"),
+    ("-9999", "--spike 5 --skip 2/2"),
+    ("oops", "--min -40 --max 125"),
+    ("oops", "--spike 5 --skip 2/2"),
+  )
   expect run_with(with_fault(code), options) == 1
   expect only_says("pack.csv: line 3: \"{code}\" isn't a temperature from -273.15 to 1,000,000 °C")
 }
 
 test "if fewer than two readings are left, it says how many were set aside" {
-  (options, count) = each(("--min 45", 4), ("--min 40 --max 40", 4), ("--min 99", 5))
+  (options, count) = each(
+    ("--min 45", 4),
+    ("--min 40 --max 40", 4),
+    ("--min 99", 5),
+    ("--skip -1/3", 4),
+    ("--min 45 --skip 0/5", 5),
+  )
   expect run_with(with_fault("-127"), options) == 1
   expect only_says("pack.csv: a record needs at least two temperatures, but {count} were set aside")
 }
@@ -239,6 +252,10 @@ test "a rule that makes no sense is a wrong option" {
     ("--max hot", "--max"),
     ("--spike 0", "has to be more than 0"),
     ("--spike -1", "has to be more than 0"),
+    ("--skip 3/2", "has to be FROM/TO"),
+    ("--skip 3", "has to be FROM/TO"),
+    ("--skip 2026-01-01/2026-01-02", "but the record has a number of seconds"),
+    ("--min 45 --skip 1970-01-01/1970-01-02", "--skip has a date with no time zone"),
   )
   expect run_with(with_fault("-127"), options) == 2
   expect Stdout.out.is_empty() and Log.lines[0].contains(message)
@@ -250,6 +267,7 @@ test "a spike is set aside" {
     ("0,20 / 1,85 / 2,-127 / 3,25 / 4,44", "--min -40 --spike 60", 1, "4.09%"),
     ("0,85 / 1,20 / 2,85 / 3,85 / 4,20", "--spike 10", 1, "2.11%"),
     ("0,20 / 1,60 / 2,100 / 3,20", "--spike 30", 1, "1.60%"),
+    ("0,20 / 1,80 / 2,80 / 3,20 / 4,40", "--spike 30 --skip 2/2", 1, "3.80%"),
   )
   expect run_with(rows, options) == 0 and has_drawn(["· {count} set aside"]) and shows_wear(wear)
 }

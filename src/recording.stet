@@ -31,7 +31,8 @@ pub fn parse(text: Str, sensor: Str? = none, rules: Rules = Rules {}) -> Recordi
     is_first = false
   })
 
-  reader.set_aside(rules.find_spikes(reader.temperatures))
+  if reader.clock is some(used) { rules.check_clock(used) }
+  reader.set_aside(rules.find_bad(reader.times, reader.temperatures))
   Reader { sensor: name, clock: some(kind), times, temperatures, missing, aside, .. } =
     take reader else fail too_short(0)
   if times.size < 2 { fail too_short(aside.size) }

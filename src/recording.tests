@@ -1,5 +1,7 @@
+import ./stretch { Skip }
+
 fn refusal(text: Str, sensor: Str? = none) -> Text {
-  _ = parse(text, sensor) catch problem { return problem.message() }
+  _ = parse(text, sensor) catch Problem(problem) { return problem.message() }
   "accepted"
 }
 
@@ -133,4 +135,56 @@ test "spikes are judged all together, by the nearest readings that are there" {
   expect parse("0,20\n1,60\n2,100\n3,20", rules: rules).temperatures == [20, 60, 20]
   expect parse("0,85\n1,20\n2,85\n3,85\n4,20", rules: rules).aside == [1_000_000]
   expect parse("0,\n1,90\n2,20\n3,20\n4,90\n5,", rules: rules).aside == []
+}
+
+type Level = Int where 0 <= it <= 9
+type Step = Int where 1 <= it <= 4
+
+test "the rules together set aside what a plain model does" (
+  rows: List<Level?>,
+  lowest: Step?,
+  headroom: Step?,
+  spike: Step?,
+  skips: [(Level, Step)?; 2],
+) {
+  (low, high) = (lowest else 0, 9 - (headroom else 0))
+  stretches = skips.filter_map(skip => skip).map(((from, length)) => (from, from + length - 1))
+  var text = "t,T\n", within = List<(Int, Int)>()
+  for second, row in rows {
+    text.add(if row is some(level) { "{second},{level}\n" } else { "{second},\n" })
+    if row is some(level) and low <= level <= high { within.push((second, level)) }
+  }
+
+  var kept = List<(Int, Int)>()
+  for at, (second, level) in within {
+    gaps = [at - 1, at + 1].filter_map(other => within.get(other)).map(other => level - other.1)
+    is_spike =
+      spike is some(height) and [1, -1].any(sign => gaps.count(gap => gap * sign > height) == 2)
+    if not is_spike and not stretches.any(((from, to)) => from <= second <= to) {
+      kept.push((second, level))
+    }
+  }
+
+  rules = Rules {
+    min: lowest.map(_ => degrees.Degrees(low)),
+    max: headroom.map(_ => degrees.Degrees(high)),
+    spike: spike.map(height => sieve.Height(height)),
+    skips: stretches.map(((from, to)) => Skip.read("{from}/{to}") else panic("it's a stretch")),
+  }
+
+  others = List
+    .filled_by(rows.size, at => at)
+    .filter(at => rows[at] is some(level) and not kept.has((at, level)))
+  if kept.size < 2 {
+    _ = parse(text, rules: rules) catch Problem(problem) {
+      expect problem == too_short(others.size)
+      return
+    }
+  }
+
+  record = parse(text, rules: rules)
+  expect record.times == kept.map(row => row.0 * 1_000_000)
+  expect record.temperatures == kept.map(row => Temperature(row.1))
+  expect record.aside == others.map(second => second * 1_000_000)
+  expect record.missing == rows.count(row => row is none)
 }

@@ -10,7 +10,7 @@ fn life_outcome(text: Str) -> Text {
 }
 
 fn record_outcome(text: Str) -> Text {
-  record = recording.parse(text) catch problem { return problem.reason }
+  record = recording.parse(text) catch Problem(problem) { return problem.reason }
   "{record.temperatures} and {record.missing} missing"
 }
 
@@ -64,7 +64,7 @@ test "of several sensors, the one in use is read as °C, or is refused if it's i
   text = "\n{written(time)},{names.join(",")}\n0,20,21,22\n1,40,41,42\n"
   chosen = each<Int?>(none, 0, 1, 2)
   at = chosen else 0
-  record = recording.parse(text, chosen.map(number => names[number][..])) catch problem {
+  record = recording.parse(text, chosen.map(number => names[number][..])) catch Problem(problem) {
     expect is_fahrenheit(sensors[at])
     expect problem.message().starts_with("line 2: \"{names[at]}\" ")
     return

@@ -1,9 +1,25 @@
 // The rules that say which readings are bad, and so are set aside.
+import ./clock { Time }
 import ./degrees { Degrees, Temperature }
+import ./stretch { Skip }
 
 pub type Height = Degrees where it > 0, "has to be more than 0"
 
-pub data Rules { min: Degrees? = none, max: Degrees? = none, spike: Height? = none }
+pub data Rules {
+  min: Degrees? = none,
+  max: Degrees? = none,
+  spike: Height? = none,
+  skips: List<Skip> = [],
+}
+
+// A stretch is written in another kind of time than the record is.
+pub data OtherClock { given: clock.Clock, needed: clock.Clock }
+
+pub fn Rules.check_clock(self, needed: clock.Clock) {
+  for skip in @skips {
+    if skip.clock != needed { fail OtherClock { given: skip.clock, needed } }
+  }
+}
 
 // Takes the reading as it's written, since a fault code needn't be a possible temperature.
 pub fn Rules.is_beyond_limits(self, reading: Str) -> Bool {
@@ -23,8 +39,7 @@ spec fn is_spike(values: [Temperature], at: Int, height: Height) -> Bool {
       or values[at].units < min(values[at - 1].units, values[at + 1].units) - height.units)
 }
 
-// Says of each reading whether it's a spike. They have to be all of those within the limits.
-pub fn Rules.find_spikes(self, values: [Temperature]) -> List<Bool> {
+fn Rules.find_spikes(self, values: [Temperature]) -> List<Bool> {
   claim result.size == values.size
   claim every at, found in result {
     found == (@spike is some(height) and is_spike(values, at, height))
@@ -46,4 +61,21 @@ pub fn Rules.find_spikes(self, values: [Temperature]) -> List<Bool> {
   }
 
   spikes
+}
+
+// Given all of the readings that are within the limits, says of each whether it's set aside. One
+// that's skipped is still a neighbour.
+pub fn Rules.find_bad(self, times: [Time], values: [Temperature]) -> List<Bool> {
+  require times.size == values.size
+  proved require times.strictly_sorted((a, b) => a < b)
+  claim result.size == times.size
+  claim every at, time in times {
+    result[at]
+      == ((@spike is some(height) and is_spike(values, at, height))
+        or any skip in @skips { skip.stretch.from <= time <= skip.stretch.to })
+  }
+
+  spikes = @find_spikes(values)
+  skipped = stretch.find_covered(times, @skips.map(skip => skip.stretch))
+  List.filled_by(times.size, at => spikes[at] or skipped[at])
 }
