@@ -91,16 +91,25 @@ fn handle_keys(edit app: Explorer) {
 // Returns true when any one of these characters is typed.
 fn is_typed(keys: Str) -> Bool { keys.char_list().any(key => ui.is_pressed(:char(key))) }
 
-// If the line is too long, the sensor's name is cut, so that missing readings are always reported.
 fn title(record: Recording, columns: Size) -> List<Run> {
+  samples = record.times.size.with_noun("sample")
   length = labels.duration(record.times[record.times.size - 1] - record.times[0])
-  var facts = " · {record.times.size.with_noun("sample")} over {length}"
-  if record.missing > 0 { facts.add(" · {record.missing.with_commas()} missing") }
-  if record.aside.size > 0 { facts.add(" · {record.aside.size.with_commas()} set aside") }
-  if record.clock is :utc { facts.add(" · UTC") }
+  var notes = ""
+  if record.missing > 0 { notes.add(" · {record.missing.with_commas()} missing") }
+  if record.aside.size > 0 { notes.add(" · {record.aside.size.with_commas()} set aside") }
+  if record.clock is :utc { notes.add(" · UTC") }
   name = if record.sensor.is_empty() { "Temperature" } else { record.sensor[..] }
-  room = max(columns - tui.display_width(facts), 0)
-  [Run { text: tui.truncate(name, room), style: palette.strong }, Run { text: facts }]
+  fit_title(name, samples, length, notes, columns)
+}
+
+// If the line is too long, the sensor's name and then the record's length give way, so that missing
+// and set-aside readings are always reported.
+fn fit_title(name: Str, samples: Str, length: Str, notes: Str, columns: Size) -> List<Run> {
+  var facts = "{samples} over {length}{notes}"
+  if facts.char_count() > columns { facts = samples + notes }
+  room = columns - " · {facts}".char_count()
+  if room <= 0 { return [Run { text: facts }] }
+  [Run { text: tui.truncate(name, room), style: palette.strong }, Run { text: " · {facts}" }]
 }
 
 // Shows where the window is in the whole record.

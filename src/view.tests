@@ -4,6 +4,7 @@ import ./recording
 import ./samples { explore, explore_csv, nested }
 import ./screens { down, left, lines_after, press, right, shift_left, shift_right, shows, up }
 import ./sheet
+import ./sieve { Rules }
 
 test "the top of the screen sums up the record" {
   lines = lines_after(explore(nested))
@@ -35,6 +36,27 @@ test "a long name is cut short, and not what's said after it" {
   expect title_of(csv, 120) == "{name} · 2 samples over 184d 0h · 1 missing · UTC"
   title = title_of(csv, each(72, 80, 100))
   expect title.starts_with("Module 3 busbar joint") and title.ends_with("184d 0h · 1 missing · UTC")
+}
+
+test "the counts of missing and set-aside readings are whole on a narrow screen" {
+  var csv = "t,cell\n"
+  for hour in 0..3600 {
+    csv.add("{Moment.epoch() + hour * 1h},{["20", "", "999"][hour % 3]}\n")
+  }
+
+  var app = explore_csv(csv, rules: Rules { max: 125 })
+  for columns in 72..=84 {
+    line = press(edit app, "", (columns, 18)).text().lines()[0]
+    expect line.contains("1,200 samples")
+      and line.contains(" · 1,200 missing · 1,200 set aside · UTC")
+    expect line.contains("over 149d 21h") == (columns >= 73)
+  }
+}
+
+test "they fit even when there are millions of each" {
+  notes = " · 1,234,567 missing · 2,345,678 set aside · UTC"
+  expect fit_title("cell", "15,552,001 samples", "180d 23h", notes, 66)
+    == [Run { text: "15,552,001 samples{notes}" }]
 }
 
 test "the cycles are listed by wear, and extrapolated wear is marked" {
