@@ -21,6 +21,7 @@ pub fn draw(edit frame: Frame, app: Explorer) {
   var area = Frame.new((columns, frame.rows))
   draw_cursor(edit area, app, rows + lane_count)
   draw_trace(edit area, app, plot, rows)
+  draw_symbols(edit area, app, plot, rows)
   draw_ends(edit area, app, plot)
   for bar in layout.bars { draw_bar(edit area, app, bar.position, rows + bar.lane) }
   time_axis.draw(edit area, rows + lane_count, app.record.clock, app.window)
@@ -32,6 +33,10 @@ pub fn draw(edit frame: Frame, app: Explorer) {
 
 fn column_of(app: Explorer, sample: Size, area: Frame) -> Int {
   app.window.slice_of(app.record.times[sample], area.columns)
+}
+
+fn cell_of(app: Explorer, sample: Size, area: Frame, plot: Plot) -> (Int, Int) {
+  (column_of(app, sample, area), plot.row_of(F64(app.record.temperatures[sample])))
 }
 
 fn draw_cursor(edit area: Frame, app: Explorer, rows: Size) {
@@ -59,6 +64,27 @@ fn trace_style(app: Explorer, column: Int, area: Frame) -> Style {
   palette.direction(app.record.rises(cycle.start, cycle.end) == is_outward)
 }
 
+// A symbol goes as high in its column as it can, clear of the selected cycle's ends, and of the
+// trace too if there's room.
+fn draw_symbols(edit area: Frame, app: Explorer, plot: Plot, rows: Size) {
+  var ends = List<(Int, Int)>()
+  if app.selection()?.cycle is some(cycle) {
+    ends = [cycle.start, cycle.end].map(sample => cell_of(app, sample, area, plot))
+  }
+
+  for column in 0..area.columns {
+    var best_rows = List.filled_by(rows, row => row)
+    best_rows.sort_by(row => (ends.has((column, row)), plot.glyph(column, row) is not none))
+    if holds_aside(app, column, area) { area.put(column, best_rows[0], "×", palette.aside) }
+  }
+}
+
+fn holds_aside(app: Explorer, column: Size, area: Frame) -> Bool {
+  from = app.window.slice_start(column, area.columns)
+  next = app.record.aside.get(app.record.aside.partition_point(time => time < from))
+  next is some(time) and app.window.slice_of(time, area.columns) == column
+}
+
 // Each end of the selected cycle is marked with the key that jumps to it. They may share a cell,
 // so one that the cursor is on is drawn last.
 fn draw_ends(edit area: Frame, app: Explorer, plot: Plot) {
@@ -66,8 +92,8 @@ fn draw_ends(edit area: Frame, app: Explorer, plot: Plot) {
   var marks = [(cycle.start, "["), (cycle.end, "]")]
   if app.window.cursor == app.record.times[cycle.start] { marks.reverse() }
   for (sample, mark) in marks {
-    row = plot.row_of(F64(app.record.temperatures[sample]))
-    area.put(column_of(app, sample, area), row, mark, palette.marker)
+    (column, row) = cell_of(app, sample, area, plot)
+    area.put(column, row, mark, palette.marker)
   }
 }
 

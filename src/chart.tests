@@ -1,5 +1,6 @@
 import ./explorer { End }
 import ./samples { explore, nested }
+import ./sieve { Rules }
 
 // The chart has ten rows of trace, four lanes, the time axis and the status.
 const trace_rows = 10
@@ -170,5 +171,46 @@ test "the status offers a zoom just when there's one to make, and more to see" (
       expect status.contains("zoom") == (hidden > 0 and app.window.width < width)
       expect status.ends_with(" {hidden} more") == (hidden > 0)
     }
+  }
+}
+
+// Returns the column of each ×, from left to right.
+fn crosses(app: Explorer) -> List<Int> {
+  var columns = List<Int>()
+  for line in picture(app) {
+    for at, drawn in line.char_list() {
+      if drawn == '×' { columns.push(at - 9) }
+    }
+  }
+
+  columns.sorted()
+}
+
+test "a set-aside reading has a × that's clear of the trace, and isn't on the scale" {
+  app = explore([20, 50, -127, 50, 30], rules: Rules { min: -40 })
+  expect crosses(app) == [27] and place_of('×', app) == (27, 1)
+  expect scale_of(app).first() == (0, 50.0) and scale_of(app).last() == (trace_rows - 1, 20.0)
+}
+
+test "a × and the selected cycle's ends all show in a column that the trace fills" {
+  var values = List.filled(401, 50)
+  (values[210], values[211], values[212]) = (90, 999, 10)
+  app = explore(values, rules: Rules { max: 125 })
+  expect ['[', '×', ']'].map(mark => place_of(mark, app)) == [(28, 0), (28, 1), (28, 9)]
+}
+
+type Minute = Int where 0 <= it <= 120
+type Faults = List<Minute> where it.size <= 100
+
+test "just the columns that hold a set-aside reading have a ×, at any zoom" (faults: Faults) {
+  values = List.filled_by(121, minute => if faults.has(minute) { 999 } else { minute % 7 })
+  var app = explore(values, rules: Rules { max: 125 })
+  for _ in 0..4 {
+    times = faults.map(minute => minute * labels.minute).filter(time => app.window.shows(time))
+    var columns = times.map(time => app.window.slice_of(time, trace_columns)).sorted()
+    columns.dedup()
+    expect crosses(app) == columns
+    app.window.zoom_in()
+    app.window.pan(:earlier, :long)
   }
 }

@@ -220,6 +220,7 @@ test "a reading beyond a limit is set aside" {
     " · 1 full + 1 half cycles",
     "50.00°┤",
     "20.00°┤",
+    "×",
   ])
 }
 

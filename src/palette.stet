@@ -6,6 +6,7 @@ pub const muted = Style { dim: true }
 pub const strong = Style { bold: true }
 pub const selected = Style { color: :yellow, bold: true }
 pub const marker = Style { ..selected, reverse: true }
+pub const aside = Style { color: :magenta, bold: true }
 
 // A cycle is colored by the way that it goes from its start to its end.
 pub fn direction(is_heating: Bool) -> Style {
