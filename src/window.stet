@@ -1,5 +1,5 @@
-// The part of the record that's on the screen. It's centered on a cursor, except where that would
-// take it past an end of the record.
+// The part of the record that's on the screen. Each move centers it on a cursor, except where that
+// would take it past an end of the record.
 import ./clock { Time }
 
 pub type Window {
@@ -8,8 +8,10 @@ pub type Window {
   pub readonly cursor: Time,
   pub readonly width: Int,
   min_width: Int,
+  left_edge: Time,
 }
   claim @first <= @cursor <= @last and 0 < @min_width <= @width <= @last - @first
+  claim @first <= @left_edge <= @cursor <= @left_edge + @width <= @last
   claim every method { @first == old @first and @last == old @last }
 
 // The closest zoom shows this many of the record's shortest steps.
@@ -35,14 +37,40 @@ pub fn Window.new(times: [Time]) -> Window {
     cursor: first + width / 2,
     width,
     min_width: min(shortest_step * min_steps, width),
+    left_edge: first,
   }
+}
+
+// Shows what `before` did, with the same cursor, as far as a record with these times allows.
+pub fn Window.like(before: Window, times: [Time]) -> Window {
+  require times.size >= 2 and times[0] < times[times.size - 1]
+  claim result.first == times[0] and result.last == times[times.size - 1]
+  claim stays(before, result)
+
+  whole = Window.new(times)
+  width = min(before.width, whole.width)
+  Window {
+    ..whole,
+    cursor: before.cursor.clamp(whole.first, whole.last),
+    width,
+    min_width: min(whole.min_width, width),
+    left_edge: before.left_edge.clamp(whole.first, whole.last - width),
+  }
+}
+
+// The cursor and the width change only as they must, and what was in view still is.
+pub spec fn stays(before: Window, after: Window) -> Bool {
+  after.cursor == max(after.first, min(before.cursor, after.last))
+    and after.width == min(before.width, after.last - after.first)
+    and after.left_edge <= max(before.left_edge, after.first)
+    and after.left_edge + after.width >= min(before.left_edge + before.width, after.last)
 }
 
 pub fn Window.start(self) -> Time {
   // The window is inside the record, and the cursor is inside the window.
   claim @first <= result <= @cursor <= result + @width <= @last
 
-  (@cursor - @width / 2).clamp(@first, @last - @width)
+  @left_edge
 }
 
 pub fn Window.end(self) -> Time { @start() + @width }
@@ -70,13 +98,19 @@ pub fn Window.slice_start(self, slice: Size, count: Size) -> Time {
 
 pub fn Window.can_zoom_in(self) -> Bool { @width > @min_width }
 
-pub fn Window.zoom_in(edit self) { @resize(@width / 2) }
+pub fn Window.zoom_in(edit self) { @center(@cursor, @width / 2) }
 
-pub fn Window.zoom_out(edit self) { @resize(@width * 2) }
+pub fn Window.zoom_out(edit self) { @center(@cursor, @width * 2) }
 
-pub fn Window.show_all(edit self) { @resize(@last - @first) }
+pub fn Window.show_all(edit self) { @center(@cursor, @last - @first) }
 
-fn Window.resize(edit self, width: Int) { @width = width.clamp(@min_width, @last - @first) }
+fn Window.center(edit self, cursor: Time, width: Int) {
+  require @first <= cursor <= @last
+
+  @cursor = cursor
+  @width = width.clamp(@min_width, @last - @first)
+  @left_edge = (cursor - @width / 2).clamp(@first, @last - @width)
+}
 
 pub type Direction = earlier | later
 
@@ -95,17 +129,19 @@ pub fn Window.pan(edit self, direction: Direction, stride: Stride) {
   claim @width == old @width
 
   distance = @width.ceil_div(stride.steps_across)
-  @cursor = match direction {
+  cursor = match direction {
     :earlier => max(@cursor - distance, @first)
     :later => min(@cursor + distance, @last)
   }
+
+  @center(cursor, @width)
 }
 
 pub fn Window.jump_to(edit self, time: Time) {
   require @first <= time <= @last
   claim @cursor == time and @shows(time) and @width == old @width
 
-  @cursor = time
+  @center(time, @width)
 }
 
 // Zooms to show the time from `from` to `to`, with a margin on each side.
@@ -113,6 +149,5 @@ pub fn Window.frame(edit self, from: Time, to: Time) {
   require @first <= from <= to <= @last
   claim @shows(from) and @shows(to)
 
-  @cursor = from + (to - from) / 2
-  @resize((to - from) + (to - from) / 2 + 1)
+  @center(from + (to - from) / 2, (to - from) + (to - from) / 2 + 1)
 }

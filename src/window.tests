@@ -60,3 +60,27 @@ test "a time is in the slice that starts at or before it" {
   expect window.slice_start(slice, 7) <= time < window.slice_start(slice + 1, 7)
   expect [99, 200, 201].map(edge => window.slice_of(edge, 7)) == [-1, 6, 7]
 }
+
+test "when the record shrinks, the window moves or narrows only as it must" {
+  var window = sample_window()
+  window.zoom_in()
+  (first, last, start, cursor, end) = each(
+    (500, 1300, 500, 800, 1300),
+    (0, 1000, 200, 800, 1000),
+    (600, 1600, 600, 800, 1400),
+    (0, 300, 0, 300, 300),
+    (1500, 1600, 1500, 1500, 1600),
+  )
+  after = Window.like(window, [first, last])
+  expect span(after) == (start, end) and after.cursor == cursor
+}
+
+test "when the record grows, a window that was at its end stays until the next move" {
+  var window = sample_window()
+  window.zoom_in()
+  window.jump_to(1600)
+  var after = Window.like(window, [0, 10, 9000])
+  expect span(after) == (800, 1600) and after.cursor == 1600
+  after.pan(:later, :short)
+  expect span(after) == (1250, 2050)
+}
