@@ -137,7 +137,7 @@ fn scale_label(temperature: F64) -> Text {
 
 // If the line is too long, it leaves out the window's length, which the time axis shows too.
 fn status(app: Explorer, layout: lanes.Layout, columns: Size) -> Text {
-  nearest = labels.sample(app.record.value, app.record.nearest_sample(app.window.cursor))
+  nearest = labels.sample(app.record.value, app.near())
   hint = if app.window.can_zoom_in() { "zoom" } else { "no room" }
   more = if layout.hidden == 0 { "" } else { " · {hint} for {layout.hidden.with_commas()} more" }
   line = "Near {nearest} · {labels.duration(app.window.width)} in view{more}"

@@ -1,16 +1,23 @@
 // The program's state, and what the user can do to it. Nothing here knows about the screen.
+import ./clock { Time }
 import ./degrees { Swing }
 import ./life { LifeTable }
 import ./rainflow { Cycle }
 import ./recording { Recording }
+import ./stretch { Stretch }
 import ./survey { Rated, Survey }
 import ./window { Direction, Window }
 
 // The state is copied for each key, so its large parts are Frozen.
 pub type Explorer {
+  // The record as the options left it.
+  loaded: Frozen<Recording>,
+  // What's been set aside by eye, oldest first. Undoing needs no more than this.
+  pub readonly skipped: List<Stretch> = [],
+  // What's left, which is all that's counted and drawn.
   pub readonly record: Frozen<Recording>,
   pub readonly joint: Frozen<LifeTable>,
-  // Every cycle in the record, whatever the threshold. They're counted just once.
+  // Every cycle in the record, whatever the threshold. They're counted only when it changes.
   ranked: Frozen<List<Rated>>,
   pub readonly survey: Frozen<Survey>,
   // A position in `survey.listed`, or 0 if that's empty.
@@ -18,7 +25,13 @@ pub type Explorer {
   // Panning and zooming are methods of the window, which can't reach the cycles.
   pub window: Window,
   pub shows_help: Bool = false,
+  // The last key would have left fewer than two readings.
+  pub shows_refusal: Bool = false,
 }
+  // The cycles depend only on the stretches that are in force, and not on any that were undone.
+  claim recording.is_rest_of(@record.value, @loaded.value, @skipped)
+  claim identical(@ranked.value, survey.rank(@record.temperatures, @joint.value))
+
   // The cycles account for the whole record, and the list depends only on them and the threshold.
   // So nothing that's done to the window can change it.
   claim every item in @ranked.value { rainflow.is_real(@record.temperatures, item.cycle) }
@@ -43,9 +56,10 @@ pub type Explorer {
 
   claim @selected < max(@survey.listed.size, 1)
   claim every method {
-    identical(@record, old @record)
+    identical(@loaded, old @loaded)
       and identical(@joint, old @joint)
-      and identical(@ranked, old @ranked)
+      and (@skipped != old @skipped
+        or (identical(@record, old @record) and identical(@ranked, old @ranked)))
   }
 
 pub fn Explorer.new(take record: Recording, take joint: LifeTable, threshold: Swing) -> Explorer {
@@ -55,11 +69,13 @@ pub fn Explorer.new(take record: Recording, take joint: LifeTable, threshold: Sw
   claim result.window.last == result.record.times[result.record.times.size - 1]
 
   ranked = survey.rank(record.temperatures, joint)
+  loaded = Frozen.of(record)
   Explorer {
-    window: Window.new(record.times),
+    window: Window.new(loaded.times),
     survey: Frozen.of(Survey.new(ranked, joint, threshold)),
     ranked: Frozen.of(ranked),
-    record: Frozen.of(record),
+    record: loaded,
+    loaded,
     joint: Frozen.of(joint),
     selected: 0,
   }
@@ -176,4 +192,57 @@ fn Explorer.set_threshold(edit self, threshold: Swing) {
   kept = Survey.new(@ranked.value, @joint.value, threshold)
   @selected = kept.listed.find_where(item => item.cycle == previous) else 0
   @survey = Frozen.of(kept)
+}
+
+// Returns the sample that's nearest to the cursor.
+pub fn Explorer.near(self) -> Size { @record.nearest_sample(@window.cursor) }
+
+// Sets aside the sample that's nearest to the cursor, unless that would leave fewer than two.
+pub fn Explorer.set_aside(edit self) {
+  claim keeps_place(old self, self)
+
+  near = @record.times[@near()]
+  skipped = @skipped + [Stretch { from: near, to: near }]
+  record = @loaded.without(skipped) else {
+    @shows_refusal = true
+    return
+  }
+
+  @count_again(skipped, record)
+}
+
+// Puts back what was last set aside by eye, if anything is.
+pub fn Explorer.undo(edit self) {
+  claim @skipped == (old @skipped)[..max((old @skipped).size - 1, 0)]
+  claim keeps_place(old self, self)
+
+  if @skipped.is_empty() { return }
+  skipped = copy @skipped[..@skipped.size - 1]
+  record = @loaded.without(skipped) else panic("these left enough readings before")
+  @count_again(skipped, record)
+}
+
+// The times of a cycle's start and end. Unlike its samples' numbers, they outlast a new count.
+fn ends(record: Recording, cycle: Cycle) -> (Time, Time) {
+  (record.times[cycle.start], record.times[cycle.end])
+}
+
+spec fn keeps_place(before: Explorer, after: Explorer) -> Bool {
+  after.survey.threshold == before.survey.threshold and window.stays(before.window, after.window)
+}
+
+// The selected cycle stays selected, if one with the same ends is listed.
+fn Explorer.count_again(edit self, take skipped: List<Stretch>, take record: Recording) {
+  proved require recording.is_rest_of(record, @loaded.value, skipped) and skipped != @skipped
+  claim @window.first == @record.times[0] and @window.last == @record.times[@record.times.size - 1]
+
+  previous = @selection().map(item => ends(@record.value, item.cycle))
+  ranked = survey.rank(record.temperatures, @joint.value)
+  kept = Survey.new(ranked, @joint.value, @survey.threshold)
+  @selected = kept.listed.find_where(item => ends(record, item.cycle) == previous) else 0
+  @window = Window.like(@window, record.times)
+  @survey = Frozen.of(kept)
+  @ranked = Frozen.of(ranked)
+  @record = Frozen.of(record)
+  @skipped = skipped
 }

@@ -95,3 +95,26 @@ test "stepping passes over a cycle that's too brief for this zoom" {
   near.step(:later)
   expect far.window.cursor == 400 * minute and near.window.cursor == 210 * minute
 }
+
+test "setting a reading aside keeps the threshold, the window and a cycle that has the same ends" {
+  var app = samples.explore(samples.nested, 2)
+  app.visit(2)
+  app.window.jump_to(3 * minute)
+  before = app.window
+  app.set_aside()
+  expect swings(app) == [80, 30, 20, 6] and selected_swing(app) == 20 and app.window == before
+  app.undo()
+  expect swings(app) == [80, 30, 20, 10] and selected_swing(app) == 20 and app.window == before
+}
+
+test "the selection follows its cycle up the list, and goes to the top once that loses an end" {
+  var app = samples.explore(samples.nested)
+  app.select(4)
+  app.window.jump_to(9 * minute)
+  app.set_aside()
+  expect app.selected == 3 and selected_swing(app) == 1
+  app.select(2)
+  app.jump_to(each(End.start, :end))
+  app.set_aside()
+  expect app.selected == 0
+}

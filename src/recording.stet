@@ -4,6 +4,7 @@ import ./degrees { Temperature }
 import ./heading
 import ./sheet { Problem }
 import ./sieve { Rules }
+import ./stretch { Stretch }
 
 // A sample is a reading that's kept. It's known by its index in `times` and `temperatures`.
 pub type Recording {
@@ -134,6 +135,31 @@ fn Reader.set_aside(edit self, is_bad: [Bool]) {
   if is_bad.has(true) {
     (@times, @temperatures) = sift(@times, @temperatures, is_bad, edit @aside)
   }
+}
+
+// The positions of the times that aren't in any of the stretches.
+pub spec fn outside(times: [Time], stretches: [Stretch]) -> [Int] {
+  range_list(0, times.size).filter(at => not stretch.is_covered(times[at], stretches))
+}
+
+// `rest` has just those of the samples that are outside the stretches, and counts each other once.
+pub spec fn is_rest_of(rest: Recording, whole: Recording, stretches: [Stretch]) -> Bool {
+  rest.times == outside(whole.times, stretches).map(at => whole.times[at])
+    and rest.temperatures == outside(whole.times, stretches).map(at => whole.temperatures[at])
+    and rest.times.size + rest.aside.size == whole.times.size + whole.aside.size
+    and rest.missing == whole.missing
+}
+
+// Sets aside the samples in these stretches too. Returns none if fewer than two would be left.
+pub fn Recording.without(self, stretches: [Stretch]) -> Recording? {
+  claim (result is none) == (outside(@times, stretches).size < 2)
+  claim if result is some(rest) { is_rest_of(rest, self, stretches) }
+
+  var aside = copy @aside
+  (times, temperatures) =
+    sift(@times, @temperatures, stretch.find_covered(@times, stretches), edit aside)
+  if times.size < 2 { return none }
+  Recording { sensor: @sensor, clock: @clock, times, temperatures, missing: @missing, aside }
 }
 
 // Returns the readings that aren't bad, and adds the times of the others to `aside`.

@@ -47,7 +47,18 @@ fn show_screen(edit app: Explorer, columns: Size) {
   ui.canvas((edit frame) => chart.draw(edit frame, app))
   show_tables(edit app)
   cycle_list.show_details(app)
-  ui.label(help.summary, style: palette.muted)
+  show_last_line(app)
+}
+
+fn show_last_line(app: Explorer) {
+  if app.shows_refusal {
+    ui.label(
+      "That would leave fewer than two readings, so nothing has changed.",
+      style: palette.aside,
+    )
+  } else {
+    ui.label(help.summary, style: palette.muted)
+  }
 }
 
 fn show_tables(edit app: Explorer) {
@@ -60,6 +71,12 @@ fn show_tables(edit app: Explorer) {
 }
 
 fn handle_keys(edit app: Explorer) {
+  // Any key dismisses a refusal, and then does what it usually does.
+  ui.intercept_keys(_ => {
+    app.shows_refusal = false
+    false
+  })
+
   if is_typed("n") { app.visit(app.selected + 1) }
   if is_typed("p") { app.visit(app.selected - 1) }
   if ui.is_pressed(:enter) { app.visit(app.selected) }
@@ -81,6 +98,9 @@ fn handle_keys(edit app: Explorer) {
   if ui.is_pressed(:right) or is_typed("l") { app.window.pan(:later, :short) }
   if ui.is_pressed(:left, mods: :shift) or is_typed("H") { app.window.pan(:earlier, :long) }
   if ui.is_pressed(:right, mods: :shift) or is_typed("L") { app.window.pan(:later, :long) }
+
+  if is_typed("x") { app.set_aside() }
+  if is_typed("u") { app.undo() }
 
   if is_typed("<") { app.lower_threshold() }
   if is_typed(">") { app.raise_threshold() }

@@ -280,7 +280,7 @@ type Level = Int where -273 <= it <= 1_000_000
 type Columns = Int where 0 <= it <= 160
 type Rows = Int where 0 <= it <= 50
 
-const all_keys = "npio,.[]+-0hlHL<>?19\r"
+const all_keys = "npio,.[]+-0hlHL<>?19\rxu"
 
 test "any record can be explored on any screen" (
   levels: List<Level>,
@@ -337,4 +337,37 @@ test "a number on a narrow screen is the same as on a wide one, or is marked as 
       expect words.filter(word => not wide[line].has(word) and not word.ends_with("…")) == []
     }
   }
+}
+
+// A full cycle of n degrees uses n² / 1,000 percent of the life.
+fn with_long_table(csv: Str, rules: Rules = Rules {}) -> Explorer {
+  Explorer.new(recording.parse(csv, rules: rules), life.parse("1,100000\n100,10"), 0.5)
+}
+
+const spiked = "0,20\n1,40\n2,90\n3,30\n4,50\n"
+
+test "x sets aside the reading that's near, and u undoes each x in turn" {
+  (keys, title, wear) = each(
+    ("", "5 samples over 4s", "4.45%"),
+    ("]x", "4 samples over 4s · 1 set aside", "0.550%"),
+    ("]x]x", "3 samples over 3s · 2 set aside", "0.250%"),
+    ("]x]xu", "4 samples over 4s · 1 set aside", "0.550%"),
+    ("]x]xuu", "5 samples over 4s", "4.45%"),
+  )
+  lines = lines_after(with_long_table(spiked), keys)
+  expect lines[0].starts_with("Temperature · {title} █") and lines[1].starts_with("Wear {wear} of")
+}
+
+test "u does nothing when there's no x to undo, even if an option set something aside" {
+  app = with_long_table(spiked, each(Rules {}, Rules { max: 80 }))
+  keys = each("", "]x]xuu")
+  expect lines_after(app, "{keys}u") == lines_after(app, keys)
+}
+
+test "an x that would leave one reading says why it's refused, until the next key" {
+  app = with_long_table("0,20\n1,40\n")
+  (before, after) = (lines_after(app), lines_after(app, each("x", "xx")))
+  expect after[..23] == before[..23]
+  expect after[23] == "That would leave fewer than two readings, so nothing has changed."
+  expect lines_after(app, "x{each("u", "z", down)}") == before
 }
