@@ -75,8 +75,20 @@ fn draw_symbols(edit area: Frame, app: Explorer, plot: Plot, rows: Size) {
   for column in 0..area.columns {
     var best_rows = List.filled_by(rows, row => row)
     best_rows.sort_by(row => (ends.has((column, row)), plot.glyph(column, row) is not none))
-    if holds_aside(app, column, area) { area.put(column, best_rows[0], "×", palette.aside) }
+    for at, (symbol, style) in symbols_in(app, column, area) {
+      area.put(column, best_rows[at], symbol, style)
+    }
   }
+}
+
+fn symbols_in(app: Explorer, column: Size, area: Frame) -> List<(Text, Style)> {
+  var symbols = List<(Text, Style)>()
+  if holds_aside(app, column, area) { symbols.push(("×", palette.aside)) }
+  if app.mark is some(time) and app.window.slice_of(time, area.columns) == column {
+    symbols.push(("◆", palette.marker))
+  }
+
+  symbols
 }
 
 fn holds_aside(app: Explorer, column: Size, area: Frame) -> Bool {

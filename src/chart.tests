@@ -192,11 +192,14 @@ test "a set-aside reading has a × that's clear of the trace, and isn't on the s
   expect scale_of(app).first() == (0, 50.0) and scale_of(app).last() == (trace_rows - 1, 20.0)
 }
 
-test "a × and the selected cycle's ends all show in a column that the trace fills" {
+test "a ×, the mark and the selected cycle's ends all show in a column that the trace fills" {
   var values = List.filled(401, 50)
   (values[210], values[211], values[212]) = (90, 999, 10)
-  app = explore(values, rules: Rules { max: 125 })
-  expect ['[', '×', ']'].map(mark => place_of(mark, app)) == [(28, 0), (28, 1), (28, 9)]
+  var app = explore(values, rules: Rules { max: 125 })
+  app.jump_to(each(End.start, :end))
+  app.toggle_mark()
+  expect ['[', '×', '◆', ']'].map(mark => place_of(mark, app))
+    == [(28, 0), (28, 1), (28, 2), (28, 9)]
 }
 
 type Minute = Int where 0 <= it <= 120

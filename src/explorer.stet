@@ -24,6 +24,8 @@ pub type Explorer {
   pub readonly selected: Size,
   // Panning and zooming are methods of the window, which can't reach the cycles.
   pub window: Window,
+  // The time of the sample from which the next stretch will be set aside.
+  pub readonly mark: Time? = none,
   pub shows_help: Bool = false,
   // The last key would have left fewer than two readings.
   pub shows_refusal: Bool = false,
@@ -197,18 +199,25 @@ fn Explorer.set_threshold(edit self, threshold: Swing) {
 // Returns the sample that's nearest to the cursor.
 pub fn Explorer.near(self) -> Size { @record.nearest_sample(@window.cursor) }
 
-// Sets aside the sample that's nearest to the cursor, unless that would leave fewer than two.
+pub fn Explorer.toggle_mark(edit self) {
+  @mark = if @mark is none { @record.times[@near()] } else { none }
+}
+
+// Sets aside the sample that's nearest to the cursor, and all from there to any mark, unless that
+// would leave fewer than two.
 pub fn Explorer.set_aside(edit self) {
   claim keeps_place(old self, self)
 
   near = @record.times[@near()]
-  skipped = @skipped + [Stretch { from: near, to: near }]
+  far = @mark else near
+  skipped = @skipped + [Stretch { from: min(near, far), to: max(near, far) }]
   record = @loaded.without(skipped) else {
     @shows_refusal = true
     return
   }
 
   @count_again(skipped, record)
+  @mark = none
 }
 
 // Puts back what was last set aside by eye, if anything is.

@@ -56,6 +56,9 @@ fn show_last_line(app: Explorer) {
       "That would leave fewer than two readings, so nothing has changed.",
       style: palette.aside,
     )
+  } else if app.mark is some(time) {
+    marked = labels.moment(app.record.clock, time)
+    ui.label("◆ Marked {marked} · x sets aside from there · m clears", style: palette.selected)
   } else {
     ui.label(help.summary, style: palette.muted)
   }
@@ -100,6 +103,7 @@ fn handle_keys(edit app: Explorer) {
   if ui.is_pressed(:right, mods: :shift) or is_typed("L") { app.window.pan(:later, :long) }
 
   if is_typed("x") { app.set_aside() }
+  if is_typed("m") { app.toggle_mark() }
   if is_typed("u") { app.undo() }
 
   if is_typed("<") { app.lower_threshold() }

@@ -280,7 +280,7 @@ type Level = Int where -273 <= it <= 1_000_000
 type Columns = Int where 0 <= it <= 160
 type Rows = Int where 0 <= it <= 50
 
-const all_keys = "npio,.[]+-0hlHL<>?19\rxu"
+const all_keys = "npio,.[]+-0hlHL<>?19\rxum"
 
 test "any record can be explored on any screen" (
   levels: List<Level>,
@@ -370,4 +370,30 @@ test "an x that would leave one reading says why it's refused, until the next ke
   expect after[..23] == before[..23]
   expect after[23] == "That would leave fewer than two readings, so nothing has changed."
   expect lines_after(app, "x{each("u", "z", down)}") == before
+}
+
+test "x sets aside everything from the mark, in either direction, and clears the mark" {
+  lines = lines_after(with_long_table(spiked), each("2]m[x", "2[m]x"))
+  expect lines[0].contains("2 set aside") and lines[1].starts_with("Wear 0.450%")
+  expect not shows(lines, "◆")
+}
+
+test "the last line gives the mark, even if that's out of view, until another m clears it" {
+  lines = lines_after(explore(nested), "]m[+")
+  expect lines.filter(line => line.contains("◆"))
+    == ["◆ Marked 0d 00:08:00 · x sets aside from there · m clears"]
+  expect lines_after(explore(nested), "]m[mx") == lines_after(explore(nested), "][x")
+}
+
+test "a stretch that would leave no readings is refused, and the mark stays" {
+  app = with_long_table(spiked)
+  lines = lines_after(app, "2]m[x[m]x")
+  expect shows(lines, "fewer than two readings") and lines[1].starts_with("Wear 0.450%")
+  expect lines_after(app, "2]m[x[m]x]") == lines_after(app, "2]m[x[m]")
+}
+
+test "the mark stays on its reading when an earlier one comes back" {
+  var app = with_long_table(spiked)
+  _ = press(edit app, "]x]mu2]x")
+  expect app.record.temperatures == [20, 40, 90]
 }
