@@ -4,7 +4,7 @@ import ./degrees { Swing }
 import ./life { LifeTable }
 import ./rainflow { Cycle }
 import ./recording { Recording }
-import ./stretch { Stretch }
+import ./stretch { Skip, Stretch }
 import ./survey { Rated, Survey }
 import ./window { Direction, Window }
 
@@ -229,6 +229,11 @@ pub fn Explorer.undo(edit self) {
   skipped = copy @skipped[..@skipped.size - 1]
   record = @loaded.without(skipped) else panic("these left enough readings before")
   @count_again(skipped, record)
+}
+
+// Returns the options that would set aside what's been set aside by eye.
+pub fn Explorer.skip_options(self) -> Text {
+  @skipped.map(stretch => "--skip={Skip { clock: @record.clock, stretch }}").join(" ")
 }
 
 // The times of a cycle's start and end. Unlike its samples' numbers, they outlast a new count.

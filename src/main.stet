@@ -63,7 +63,8 @@ fn load<T: Owned>(file: cli.File, parse: fn(Str) -> T fails sheet.Problem | siev
   }
 }
 
-// Takes over the terminal, runs the view until it ends, and then puts the terminal back.
+// Takes over the terminal, runs the view until it ends, and then puts the terminal back. Last, it
+// prints the options that repeat what the user set aside.
 fn run_on_screen(edit app: Explorer) -> ui.Ending {
   (ending, received) = terminal.full_screen(time_to_stop, screen => with ScreenIo = screen.io() {
     ui.run(edit app, (edit draft, edit provider) => with ui.View = edit provider {
@@ -74,7 +75,12 @@ fn run_on_screen(edit app: Explorer) -> ui.Ending {
   }
 
   // If a signal stopped the program, it exits by that signal once main has returned.
-  if received is some(signal) { Signals.exit_with_signal(signal) }
+  if received is some(signal) {
+    Signals.exit_with_signal(signal)
+  } else if not app.skipped.is_empty() {
+    Console.print(app.skip_options())
+  }
+
   ending
 }
 

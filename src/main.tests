@@ -272,3 +272,70 @@ test "a spike is set aside" {
   )
   expect run_with(rows, options) == 0 and has_drawn(["· {count} set aside"]) and shows_wear(wear)
 }
+
+// Returns what was written after the screen was put back.
+fn printed() -> Text {
+  (_, some(after)) = Stdout.out.cut_bytes("\x1b[?1049l") else panic("the screen wasn't put back")
+  after.utf8_lossy()
+}
+
+const spiked = "0,20 / 1,40 / 2,90 / 3,30 / 4,50"
+
+test "q or Ctrl-C prints an option for each x that's in force, and leaves the files alone" {
+  (keys, line) = each(
+    ("]x]x", "--skip=2/2 --skip=4/4\n"),
+    ("]x[x", "--skip=2/2 --skip=0/0\n"),
+    ("]x]xu", "--skip=2/2\n"),
+    ("]x]xuuu", ""),
+    ("]m", ""),
+    ("2]m[x[m]x", "--skip=2/3\n"),
+  )
+  (quit, code) = each<(Str, u8)>(("q", 0), ("\x03", 130), ("?\x03", 130))
+  expect run_with(spiked, "", keys + quit) == code and printed() == line
+  expect Fs.files.size == 2 and Fs.files.get("pack.csv") == spiked.replace(" / ", "\n").bytes
+}
+
+test "an option isn't undone, or printed again" {
+  expect run_with(spiked, "--skip=2/3", "uq") == 0 and printed() == ""
+  expect shows_wear("0.450%") and not has_drawn(["4.45%"])
+}
+
+test "nothing is printed after a signal" {
+  Signals.after(2s, :term)
+  _ = run_with(spiked, "", "]x")
+  expect shows_wear("0.550%") and printed() == ""
+}
+
+test "the line that's printed sets the same reading aside, in each kind of time" {
+  rows = each(
+    "2026-03-01T10:00:00+01:00,20 / 2026-03-01T10:00:00.25+01:00,90 / 2026-03-01T10:00:00.5+01:00,40",
+    "2026-03-01 10:00,20 / 2026-03-01 10:00:00.000001,90 / 2026-03-01 10:00:00.000002,40",
+    "-2,20 / -1.5,90 / 0,40",
+  )
+  expect run_with(rows, "", "]xq") == 0
+  expect run_with(rows, printed()) == 0 and has_drawn(["· 1 set aside"]) and shows_wear("0.200%")
+}
+
+const example_record: [u8] = embed "../examples/pack.csv"
+const example_table: [u8] = embed "../examples/life.csv"
+
+fn faulty_example() -> List<u8> {
+  example_record.replace("2026-01-10 12:00,11.04", "2026-01-10 12:00,850")
+}
+
+test "one bad reading swamps the example's wear" {
+  expect run_on(faulty_example(), example_table) == 0 and shows_wear("~101%")
+}
+
+test "each way of setting it aside gives the wear back" {
+  (option, keys) = each(
+    ("--max=125", ""),
+    ("--spike=20", ""),
+    ("--skip=2026-01-10T12:00/2026-01-10T12:00", ""),
+    ("", "1]x"),
+  )
+  if option != "" { Env.arguments.push(option) }
+  if keys != "" { Stdin.after(500ms, keys) }
+  expect run_on(faulty_example(), example_table) == 0 and shows_wear("0.807%")
+  expect has_drawn(["2,016 samples over 14d 0h · 1 set aside", " · 92 full + 5 half cycles"])
+}
