@@ -5,9 +5,9 @@ import ./palette
 
 pub const summary = "n p by wear  [ ] its ends  + - zoom  ← → pan  < > noise  ? help  q quit"
 
+// With the dialog's border and its last line, these fill the smallest terminal.
 const entries = [
-  ("1 to 9", "Zoom to the cycle with that rank for wear"),
-  ("n  p", "Zoom to the next or the previous in the list"),
+  ("1 to 9  n p", "Zoom to that rank for wear, or the next or the previous"),
   ("↑ ↓  Enter", "Select a cycle in the list, and zoom to it"),
   ("[  ]", "Jump to the selected cycle's start or end"),
   ("i  o", "Go in to its worst inner cycle, or out to its outer one"),
@@ -15,17 +15,19 @@ const entries = [
   ("+  -  0", "Zoom in on the cursor, out, or to the whole record"),
   ("← →  h l", "Pan. With Shift, pan by half a screen"),
   ("<  >", "Lower or raise the noise threshold"),
-  ("", ""),
+  ("x  u", "Set the Near reading aside, or undo the latest x"),
+  ("m", "Mark it, so that x takes all from there. Or unmark"),
   ("▼━━▲┄┄", "A full cycle: valley, peak, and its way back to close"),
   ("▲──▼", "A half cycle, which doesn't close and has half the wear"),
   ("▲  ▼", "In the list, a cycle that heats or cools from its start"),
   ("~", "Extrapolated, for a swing outside the life table"),
+  ("×  ◆", "A column with a set-aside reading, or with the mark"),
 ]
 
 pub fn show(edit is_open: Bool) {
   ui.dialog("help", "Help", width: :fixed(72), () => {
     for (keys, meaning) in entries {
-      ui.styled_text([Run { text: keys.pad_end(12), style: palette.strong }, Run { text: meaning }])
+      ui.styled_text([Run { text: keys.pad_end(13), style: palette.strong }, Run { text: meaning }])
     }
 
     ui.label("Esc closes this.", style: palette.muted, align: :right)
