@@ -5,6 +5,7 @@ import ./samples { explore, explore_csv, nested }
 import ./screens { down, left, lines_after, press, right, shift_left, shift_right, shows, up }
 import ./sheet
 import ./sieve { Rules }
+import ./stretch { Skip }
 
 test "the top of the screen sums up the record" {
   lines = lines_after(explore(nested))
@@ -396,4 +397,64 @@ test "the mark stays on its reading when an earlier one comes back" {
   var app = with_long_table(spiked)
   _ = press(edit app, "]x]mu2]x")
   expect app.record.temperatures == [20, 40, 90]
+}
+
+type Second = Int where 0 <= it < 16
+type Edit = set_aside | mark | undo
+type Edits = List<(Second, Edit)> where it.size <= 12
+
+// Every fifth row has no reading, and nor do those in `blanks`.
+fn with_blanks(levels: [Mild], blanks: [Int]) -> Text {
+  var csv = "t,cell\n"
+  for at, level in levels {
+    csv.add(if at % 5 == 4 or blanks.has(at) { "{at},\n" } else { "{at},{level}\n" })
+  }
+
+  csv
+}
+
+// Returns the totals, the list and the histogram, with the top of the list selected.
+fn results_of(app: Explorer) -> List<Text> {
+  lines = lines_after(app, screens.home)
+  lines[1..2] + lines[14..23]
+}
+
+test "after any edits, the results are those of a file with blanks, and the options repeat them" (
+  drawn: [Mild; 14],
+  edits: Edits,
+) {
+  levels = drawn[..7] + [Mild(5), 15] + drawn[7..]
+  (csv, rules) = (with_blanks(levels, []), Rules { max: 20 })
+  readings = List.filled_by(levels.size, at => at).filter(at => at % 5 != 4)
+  var app = explore_csv(csv, 2, rules), mark: Int? = none
+
+  // The model keeps all that's set aside at the start, and after each x that's in force.
+  var history: List<List<Int>> = [readings.filter(at => levels[at] > 20)]
+  for (second, action) in edits {
+    aside = copy history[history.size - 1]
+    kept = readings.filter(at => not aside.has(at))
+    near = kept[second % kept.size]
+    app.window.jump_to(near * labels.second)
+    _ = press(edit app, ["x", "m", "u"][Int(action)])
+    match action {
+      :set_aside => {
+        taken = kept.filter(at => (at - near) * (at - (mark else near)) <= 0)
+        if kept.size - taken.size >= 2 {
+          history.push((aside + taken).sorted())
+          mark = none
+        }
+      }
+      :mark => mark = if mark is none { near } else { none }
+      :undo => if history.size > 1 { _ = history.pop() }
+    }
+  }
+
+  blanks = history[history.size - 1]
+  expect app.record.aside == blanks.map(at => at * labels.second) and app.record.missing == 3
+  edited = explore_csv(with_blanks(levels, blanks), 2)
+  expect app.record.times == edited.record.times and app.survey.value == edited.survey.value
+  expect results_of(app) == results_of(edited)
+
+  skips = app.skip_options().words().filter_map(word => Skip.read(word.trim_prefix("--skip=")))
+  expect explore_csv(csv, 2, Rules { ..rules, skips }).record.value == app.record.value
 }
