@@ -206,6 +206,12 @@ pub fn Explorer.toggle_mark(edit self) {
 // Sets aside the sample that's nearest to the cursor, and all from there to any mark, unless that
 // would leave fewer than two.
 pub fn Explorer.set_aside(edit self) {
+  claim if @skipped == old @skipped {
+    identical(self, Explorer { ..old self, shows_refusal: true })
+  } else {
+    @skipped.size > 0 and @skipped[..@skipped.size - 1] == old @skipped and @mark is none
+  }
+
   claim keeps_place(old self, self)
 
   near = @record.times[@near()]
@@ -245,10 +251,25 @@ spec fn keeps_place(before: Explorer, after: Explorer) -> Bool {
   after.survey.threshold == before.survey.threshold and window.stays(before.window, after.window)
 }
 
+// It makes no difference what else was set aside and then undone.
+pub proof fn only_what_is_in_force_counts(a: Explorer, b: Explorer) {
+  require identical(a.loaded, b.loaded) and identical(a.joint, b.joint)
+  require a.skipped == b.skipped and a.survey.threshold == b.survey.threshold
+  claim identical(a.survey.listed, b.survey.listed) and identical(a.survey.wear, b.survey.wear)
+}
+
 // The selected cycle stays selected, if one with the same ends is listed.
 fn Explorer.count_again(edit self, take skipped: List<Stretch>, take record: Recording) {
   proved require recording.is_rest_of(record, @loaded.value, skipped) and skipped != @skipped
   claim @window.first == @record.times[0] and @window.last == @record.times[@record.times.size - 1]
+  claim if (old self).selection() is some(chosen)
+      and @survey.listed.any(
+        item => ends(@record.value, item.cycle) == ends((old @record).value, chosen.cycle)
+      ) {
+    ends(@record.value, @survey.listed[@selected].cycle) == ends((old @record).value, chosen.cycle)
+  } else {
+    @selected == 0
+  }
 
   previous = @selection().map(item => ends(@record.value, item.cycle))
   ranked = survey.rank(record.temperatures, @joint.value)

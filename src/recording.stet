@@ -162,6 +162,11 @@ pub fn Recording.without(self, stretches: [Stretch]) -> Recording? {
   Recording { sensor: @sensor, clock: @clock, times, temperatures, missing: @missing, aside }
 }
 
+// The positions before `end` that aren't bad.
+spec fn good(is_bad: [Bool], end: Int) -> [Int] {
+  range_list(0, end).filter(at => is_bad.get(at) == false)
+}
+
 // Returns the readings that aren't bad, and adds the times of the others to `aside`.
 fn sift(
   times: [Time],
@@ -169,10 +174,18 @@ fn sift(
   is_bad: [Bool],
   edit aside: List<Time>,
 ) -> (List<Time>, List<Temperature>) {
+  require times.size == temperatures.size == is_bad.size
+  claim result.0 == good(is_bad, times.size).map(at => times[at])
+  claim result.1 == good(is_bad, times.size).map(at => temperatures[at])
+  claim result.0.size + aside.size == times.size + (old aside).size
+
   var kept_times = List<Time>(), kept_temperatures = List<Temperature>()
   kept_times.reserve(times.size)
   kept_temperatures.reserve(times.size)
   for at, time in times {
+    invariant kept_times == good(is_bad, at).map(kept => times[kept])
+    invariant kept_temperatures == good(is_bad, at).map(kept => temperatures[kept])
+
     if is_bad[at] {
       aside.push(time)
     } else {
