@@ -25,7 +25,7 @@
 - An extrapolated share that's over a tenth by less than one part in a billion counts as a tenth, so that rounding can't put a `~` on an exact tie.
 - Of cycles with equal wear, the earlier is listed first.
 - A histogram bin includes its lower bound and not its upper one. Its width is a whole number of hundredths of a degree that's chosen to fit the terminal, and a swing is shown rounded down so that it reads as in its bin.
-- Temperatures are kept to a millionth of a degree, and times to a microsecond. They're rounded before they're compared with a limit or a stretch.
+- Temperatures are kept to a millionth of a degree, and times to a microsecond. They're rounded before they're compared with a limit or a stretch. `--min`, `--max` and `--spike` take at most six places, as `--noise` does, and sizes up to about 9e12.
 - A temperature below -273.15 or above 1,000,000 is refused as a sensor's fault, even in a stretch that's skipped, unless it's beyond `--min` or `--max`. A word such as `inf` is always refused. A fault code within that range, such as 9999, is read as a temperature. A reading that's blank or NaN is left out, and counted at the top of the screen. Counting and the chart carry straight on across a gap, and a stretch with no rows isn't counted as missing.
 - A last line with no line break is read like any other, so one that's cut from `45.6` to `4` is 4°.
 - A time that repeats or goes back is refused, even in a row with no reading, or where each sensor has its own row. So is a file that mixes seconds, dates with a zone and dates without one. Dates with a zone are shown in UTC, and seconds as days and hours since 0.

@@ -27,6 +27,18 @@ These are refused, with the file, the line and the cell at fault, and exit code 
 - A last line that's cut inside a number can't be detected: `45.6` cut to `4` is read as 4 °C.
 - Nor can a decimal comma in every row of a record that's separated by commas and has no headings. The row `0,20,5` is read as 20 °C and a second sensor.
 
+## Bad readings
+A few bad readings can swamp the wear. Once they're set aside, the cycles, the histogram and the wear are those of the same file with them left blank. The top line counts them, and the chart has a `×` in each column that holds one. Your files are never changed.
+
+    tmp/main examples/pack.csv examples/life.csv --min -40 --max 125 --spike 20 --skip 2026-01-10/2026-01-11
+
+**By rule.** These work together, and none has a default. At least two readings have to be left.
+- `--min DEGREES` and `--max DEGREES` set aside readings below or above them, even ones such as -9999 or 9.9e37 that would otherwise be refused. A reading at the limit stays.
+- `--spike DEGREES` sets aside a reading that's more than that much above both its neighbours, or below both. Those are the nearest readings on each side that aren't missing or beyond the limits, whatever is skipped. One that lacks a neighbour stays. It misses two similar bad readings in a row, and it can take a real peak from a coarsely sampled record.
+- `--skip FROM/TO` sets aside the readings in that stretch, with both ends. Write the times as in a record, and of this record's kind: seconds, dates with a zone or dates without one. It may be repeated.
+
+**By eye.** `x` sets aside the reading that the `Near` line shows. For a stretch, press `m` at one end, which marks its column with `◆`, and `x` at the other. `u` undoes each `x` in turn. When you quit, by `q` or Ctrl-C, the program prints a `--skip=FROM/TO` for each `x` that's in force. Add that line to the same command to set the same readings aside again.
+
 ## The screen
 
 ```
@@ -69,9 +81,14 @@ Under the trace, each bar is a cycle from its valley ▼ to its peak ▲ or back
 | `+` `-` `0` | Zoom in on the cursor, out, or to the whole record |
 | Left, Right, `h` `l` | Pan. With Shift, pan by half a screen |
 | `<` `>` | Lower or raise the noise threshold |
+| `x` | Set aside the `Near` reading, and everything from there to the mark if there is one |
+| `m` | Mark the `Near` reading, or clear the mark |
+| `u` | Undo the latest `x` |
 | `?` `q` | Help, and quit |
 
 Six months at one sample a second (15.5 million rows) loaded in 5 seconds and 1.2 GB, and a key then took under 0.1 s. With a threshold of 0, which lists millions of noise cycles, a key took up to 0.6 s.
+
+With four million noisy rows, an `x` or a `u` took 0.4 to 0.5 s. Memory peaked at 370 MB after one, and at 460 MB after a hundred. If every one of the rows is a peak or a valley above the threshold, the first took up to 1.2 s, and later ones up to 0.9 s.
 
 ## What's proved
 These hold for the samples and the life table once they're read, and stop short of the screen.
@@ -96,6 +113,12 @@ These hold for the samples and the life table once they're read, and stop short 
 - Panning moves the cursor the way that was asked, until it's at that end of the record, and doesn't zoom.
 - Changing the threshold leaves the window alone, and keeps the selected cycle unless that's now noise.
 
+**Setting readings aside**
+- Of the readings that it's given, the rule for `--spike` and `--skip` picks just the spikes and those in a stretch. No reading on a steady rise or fall, or on a flat peak, is a spike. Applying the options to a file is only tested.
+- The samples that are counted are just those that were loaded and are outside every stretch set aside by eye, each with its own time and temperature. Every other one is counted once as set aside, and the count of missing readings stays.
+- An `x` adds one stretch and clears the mark, or else changes no reading, mark or window. A `u` takes off the latest stretch. The cycles and the wear are the same whatever else was set aside and then undone.
+- After either, the threshold stays, and so do the window and the cursor as far as the kept readings allow. The selected cycle stays if one with the same ends is listed, and otherwise the top is selected.
+
 **The files**
 - In a record that's accepted, the samples' times rise. In a life table that's accepted, no swing repeats, every life is at least one cycle, and no larger swing has a longer life.
 
@@ -109,5 +132,7 @@ These hold for the samples and the life table once they're read, and stop short 
 - The log-log line between and beyond the table's rows, against a model, and that a larger swing never wears less. Adding up the wear, in all and for each bin.
 - That a file's numbers are read as they're written, a good file is accepted, and a bad one is refused with the right line. That includes the refusals for headings and for a thousands point, and that they show no wear.
 - That the total has a `~` just when more than a tenth of it is extrapolated, against a model and at exact ties.
+- That the options together set aside the right readings of a file, against a model.
+- Which stretch an `x` takes and when it's refused, that the results match a file with blanks, and that the printed line sets the same readings aside. Those are compared with a model too.
 - Everything about drawing, including the chart's marks and scales, the histogram's printed numbers and the lanes of the bars, and which key does what.
-- The built program on a pseudo-terminal, with 90 days of samples whose cycles are known.
+- The built program on a pseudo-terminal, with 90 days of samples whose cycles are known, and with bad readings among four million.
