@@ -1,7 +1,6 @@
 // Runs the built program, PROGRAM, on a terminal of its own, for the scripts in this folder.
 import exec
 import io
-import settings
 import tasks
 import extra/tui
 
@@ -13,9 +12,9 @@ pub type Driver { child: exec.Child, screen: tui.Pane }
 
 // Starts the program on pack.csv, which the caller has written. A full cycle of n degrees uses n²
 // millionths of the joint's life.
-pub fn start() -> Driver {
+pub fn start(has_rules: Bool = false) -> Driver {
   io.save("life.csv", "10,10000\n100,100\n")
-  program = settings.program("PROGRAM") else panic("PROGRAM isn't set")
+  program = Env.get("PROGRAM") else panic("PROGRAM isn't set")
   options = exec.Start {
     input: :terminal,
     output: :terminal,
@@ -24,7 +23,13 @@ pub fn start() -> Driver {
     input_permit: exec.any_input(),
   }
 
-  :started(child) = exec.start("{program} pack.csv life.csv", options) else panic("it didn't start")
+  outcome = if has_rules {
+    exec.start("{program} pack.csv life.csv --min=-40 --spike=10", options)
+  } else {
+    exec.start("{program} pack.csv life.csv", options)
+  }
+
+  :started(child) = take outcome else panic("it didn't start")
   Driver { child, screen: tui.Pane.new(80, 24, 0) }
 }
 
@@ -38,11 +43,16 @@ pub fn Driver.expect_after(edit self, keys: Str, text: Str) {
   }
 }
 
-pub fn Driver.quit(edit self) {
+// Returns what the program leaves on the terminal.
+pub fn Driver.quit(edit self) -> Text {
   terminal = Exec.stream(@child, :input) else panic("it has no terminal")
   terminal.add("q".bytes)
 
   // Read to the end, since it can't end while the terminal's buffer is full.
-  while tasks.limit_waits(patience, () => terminal.next()) is not none {}
+  while tasks.limit_waits(patience, () => terminal.next()) is some(output) {
+    _ = @screen.push(output)
+  }
+
   if not exec.wait_for_end(@child) is :exited(0) { panic("it didn't end cleanly") }
+  @screen.frame(0).text().trim()
 }

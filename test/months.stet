@@ -33,5 +33,5 @@ fn main() {
 
   // The dips are of 0.099°, far below the life table, and use 1.9% of the life between them.
   program.expect_after("", "Wear ~18.7% of life")
-  program.quit()
+  if program.quit() != "" { panic("it printed something") }
 }

@@ -8,5 +8,5 @@ fn main() {
   program.expect_after("", "1 full + 2 half cycles · noise < 0.5°")
   program.expect_after(">", "noise < 1°")
   program.expect_after("3]", "Near 50.00° at 0d 00:03:00")
-  program.quit()
+  if program.quit() != "" { panic("it printed something") }
 }
