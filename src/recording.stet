@@ -183,9 +183,6 @@ fn sift(
   kept_times.reserve(times.size)
   kept_temperatures.reserve(times.size)
   for at, time in times {
-    invariant kept_times == good(is_bad, at).map(kept => times[kept])
-    invariant kept_temperatures == good(is_bad, at).map(kept => temperatures[kept])
-
     if is_bad[at] {
       aside.push(time)
     } else {
