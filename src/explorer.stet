@@ -244,11 +244,25 @@ pub fn Explorer.skip_options(self) -> Text {
 
 // The times of a cycle's start and end. Unlike its samples' numbers, they outlast a new count.
 fn ends(record: Recording, cycle: Cycle) -> (Time, Time) {
+  claim result.0 == record.times[cycle.start] and result.1 == record.times[cycle.end]
+
   (record.times[cycle.start], record.times[cycle.end])
 }
 
 spec fn keeps_place(before: Explorer, after: Explorer) -> Bool {
-  after.survey.threshold == before.survey.threshold and window.stays(before.window, after.window)
+  after.survey.threshold == before.survey.threshold
+    and window.stays(before.window, after.window)
+    and keeps_selection(before, after)
+}
+
+spec fn keeps_selection(before: Explorer, after: Explorer) -> Bool {
+  chosen = before.selection() else return after.selected == 0
+  wanted = ends(before.record.value, chosen.cycle)
+  if after.survey.listed.any(item => ends(after.record.value, item.cycle) == wanted) {
+    ends(after.record.value, after.survey.listed[after.selected].cycle) == wanted
+  } else {
+    after.selected == 0
+  }
 }
 
 // It makes no difference what else was set aside and then undone.
@@ -262,14 +276,7 @@ pub proof fn only_what_is_in_force_counts(a: Explorer, b: Explorer) {
 fn Explorer.count_again(edit self, take skipped: List<Stretch>, take record: Recording) {
   proved require recording.is_rest_of(record, @loaded.value, skipped) and skipped != @skipped
   claim @window.first == @record.times[0] and @window.last == @record.times[@record.times.size - 1]
-  claim if (old self).selection() is some(chosen)
-      and @survey.listed.any(
-        item => ends(@record.value, item.cycle) == ends((old @record).value, chosen.cycle)
-      ) {
-    ends(@record.value, @survey.listed[@selected].cycle) == ends((old @record).value, chosen.cycle)
-  } else {
-    @selected == 0
-  }
+  claim keeps_place(old self, self)
 
   previous = @selection().map(item => ends(@record.value, item.cycle))
   ranked = survey.rank(record.temperatures, @joint.value)
