@@ -1,5 +1,8 @@
 # Notes
 
+## Open question
+- What should happen when `--bin` makes more bins than there are rows? The example has 16 bins of 5°, and 80 by 24 has room for 6. Widening them would break rule 14, and cutting some off would break rule 4. So for now the bins around the selected cycle's are shown, and the rest are added up in a row on each side, such as `< 55` and `≥ 75`. `{` and `}` step through the bins, since a long record can have thousands of cycles in the list between one bin and the next.
+
 ## Rules that must always hold
 1. No swing is lost or counted twice. One that doesn't close is kept as a half cycle.
 2. A cycle points to the moments that made it: a real peak and a real valley of my record.
@@ -14,6 +17,8 @@
 11. Undoing an `x` gives back exactly the cycles and wear that I'd have without it.
 12. Adding the line that's printed when I quit to the same command sets aside exactly the same readings.
 13. My files are never written to.
+14. With the same `--bin`, a swing of a given size belongs to the same bin in every record.
+15. `--bin` never changes the cycles, their order or the wear.
 
 ## Other rules
 - Cycles are counted by the four-point method. So a repeated largest swing is one full cycle, where ASTM E1049 reports two halves.
@@ -24,7 +29,9 @@
 - Wear depends on the swing alone, and not on the mean temperature or how long it's held. However far the table is extrapolated, one cycle uses at most one whole life.
 - An extrapolated share that's over a tenth by less than one part in a billion counts as a tenth, so that rounding can't put a `~` on an exact tie.
 - Of cycles with equal wear, the earlier is listed first.
-- A histogram bin includes its lower bound and not its upper one. Its width is a whole number of hundredths of a degree that's chosen to fit the terminal, and a swing is shown rounded down so that it reads as in its bin.
+- A histogram bin includes its lower bound and not its upper one. Its width is a whole number of hundredths of a degree, and a swing is shown rounded down so that it reads as in its bin. The bins run from 0 to the one with the largest listed swing.
+- `--bin` sets that width, from 0.01 to 1000, and no key or resize changes it. Without it, the width is chosen to fit the terminal, and `{` and `}` do nothing.
+- A bin's bar is scaled to the fullest bin, even if that's out of view. A row that adds up several bins has no bar.
 - Temperatures are kept to a millionth of a degree, and times to a microsecond. They're rounded before they're compared with a limit or a stretch. `--min`, `--max` and `--spike` take at most six places, as `--noise` does, and sizes up to about 9e12.
 - A temperature below -273.15 or above 1,000,000 is refused as a sensor's fault, even in a stretch that's skipped, unless it's beyond `--min` or `--max`. A word such as `inf` is always refused. A fault code within that range, such as 9999, is read as a temperature. A reading that's blank or NaN is left out, and counted at the top of the screen. Counting and the chart carry straight on across a gap, and a stretch with no rows isn't counted as missing.
 - A last line with no line break is read like any other, so one that's cut from `45.6` to `4` is 4°.
