@@ -35,7 +35,7 @@ A few bad readings can swamp the wear. Once they're set aside, the cycles, the h
 **By rule.** These work together, and none has a default. At least two readings have to be left.
 - `--min DEGREES` and `--max DEGREES` set aside readings below or above them, even ones such as -9999 or 9.9e37 that would otherwise be refused. A reading at the limit stays.
 - `--spike DEGREES` sets aside a reading that's more than that much above both its neighbours, or below both. Those are the nearest readings on each side that aren't missing or beyond the limits, whatever is skipped. One that lacks a neighbour stays. It misses two similar bad readings in a row, and it can take a real peak from a coarsely sampled record.
-- `--skip FROM/TO` sets aside the readings in that stretch, with both ends. Write the times as in a record, and of this record's kind: seconds, dates with a zone or dates without one. It may be repeated.
+- `--skip FROM/TO` sets aside the readings in that stretch, with both ends. Write the times as in a record, and of this record's kind: seconds, dates with a zone or dates without one. A date alone means midnight at the start of that day, so `--skip 2026-01-10/2026-01-11` takes one day and not two. It may be repeated.
 
 **By eye.** `x` sets aside the reading that the `Near` line shows. For a stretch, press `m` at one end, which marks its column with `◆`, and `x` at the other. `u` undoes each `x` in turn. When you quit, by `q` or Ctrl-C, the program prints a `--skip=FROM/TO` for each `x` that's in force. Add that line to the same command to set the same readings aside again.
 

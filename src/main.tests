@@ -339,3 +339,10 @@ test "each way of setting it aside gives the wear back" {
   expect run_on(faulty_example(), example_table) == 0 and shows_wear("0.807%")
   expect has_drawn(["2,016 samples over 14d 0h · 1 set aside", " · 92 full + 5 half cycles"])
 }
+
+test "a date alone means midnight, so one date to the next skips one day" {
+  Env.arguments.push("--skip=2026-01-10/2026-01-11")
+
+  // There are six readings an hour, and both midnights are included.
+  expect run_on(example_record, example_table) == 0 and has_drawn(["· 145 set aside"])
+}
