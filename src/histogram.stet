@@ -1,45 +1,96 @@
 // Counts cycles by the size of their swing.
-import ./degrees { Degrees, hundredth }
+import ./degrees { Degrees, Swing, hundredth }
 import ./survey { Rated }
 
 pub data Bin { full: Size = 0, half: Size = 0, wear: F64 = 0.0 }
 
-// The bin at index i has the swings from i times `width` up to, but not including, the next bin's.
-pub data Histogram { width: Width, bins: List<Bin> }
+pub fn Bin.cycles(self) -> Int { @full + @half }
+
+// Bin number n has the swings from n times `width` up to, but not including, the next bin's.
+pub data Histogram {
+  width: Width,
+  // The number of the first bin that's in view.
+  first: Size,
+  bins: List<Bin>,
+  // The totals of the bins that are out of view on each side, if there are any.
+  below: Bin?,
+  above: Bin?,
+}
 
 pub type Width = Degrees where it > 0
-pub type BinCount = Size where it >= 1
+pub type RowCount = Size where it >= 1
+
+pub fn bin_of(swing: Swing, width: Width) -> Size { swing.units / width.units }
 
 spec fn is_in_bin(item: Rated, bin: Int, width: Width) -> Bool {
   bin * width.units <= item.cycle.swing.units < (bin + 1) * width.units
 }
 
-// Uses the narrowest round width for which `max_bins` are enough.
-pub fn of(listed: [Rated], max_bins: BinCount) -> Histogram {
+// If no width is chosen, it uses the narrowest round one for which all the bins fit. If they don't
+// fit, those in view are around the bin of the `selected` swing.
+pub fn of(
+  listed: [Rated],
+  max_rows: RowCount,
+  chosen: Width? = none,
+  selected: Swing = 0,
+) -> Histogram {
   claim every at, bin in result.bins {
     bin.full == listed.count(
-      item => item.cycle.closes_at is not none and is_in_bin(item, at, result.width)
+      item => item.cycle.closes_at is not none and is_in_bin(item, result.first + at, result.width)
     )
-      and bin.half
-        == listed.count(item => item.cycle.closes_at is none and is_in_bin(item, at, result.width))
+      and bin.half == listed.count(
+        item => item.cycle.closes_at is none and is_in_bin(item, result.first + at, result.width)
+      )
   }
 
   // No cycle falls outside the bins, and no bin falls off the screen.
-  claim result.bins.sum(bin => bin.full + bin.half) == listed.size
-  claim result.bins.size <= max_bins
-
-  var largest = 0
-  for item in listed { largest = max(largest, item.cycle.swing.units) }
-  width = round_above(largest / max_bins)
-
-  var bins = List.filled(if listed.is_empty() { 0 } else { largest / width + 1 }, Bin {})
-  for item in listed {
-    edit bin = bins[item.cycle.swing.units / width]
-    if item.cycle.is_full() { bin.full += 1 } else { bin.half += 1 }
-    bin.wear += item.wear
+  claim if chosen is none {
+    result.bins.sum(bin => bin.full + bin.half) == listed.size and result.bins.size <= max_rows
   }
 
-  Histogram { width: Degrees.units(width), bins }
+  var largest: Swing = 0
+  for item in listed { largest = max(largest, item.cycle.swing) }
+  width = chosen else Width.units(round_above(largest.units / max_rows))
+  count = if listed.is_empty() { 0 } else { bin_of(largest, width) + 1 }
+  (first, end) = in_view(count, max_rows, bin_of(selected, width))
+
+  var bins = List.filled(end - first, Bin {}), below = Bin {}, above = Bin {}
+  for item in listed {
+    at = bin_of(item.cycle.swing, width)
+    if at < first {
+      below.add(item)
+    } else if at < end {
+      bins[at - first].add(item)
+    } else {
+      above.add(item)
+    }
+  }
+
+  Histogram {
+    width,
+    first,
+    bins,
+    below: if first > 0 { below } else { none },
+    above: if end < count { above } else { none },
+  }
+}
+
+fn Bin.add(edit self, item: Rated) {
+  if item.cycle.is_full() { @full += 1 } else { @half += 1 }
+  @wear += item.wear
+}
+
+// Of `count` bins, returns the first that's in view and the one after the last. The rest take a row
+// on each side that has any.
+fn in_view(count: Size, rows: RowCount, selected: Size) -> (Size, Size) {
+  if count <= rows { return (0, count) }
+  between = max(rows - 2, 1)
+  first = selected - between / 2
+
+  // A total is never of just one bin, since that bin could have its row.
+  if first <= 1 { return (0, between + 1) }
+  if first + between >= count - 1 { return (count - between - 1, count) }
+  (first, first + between)
 }
 
 // Returns the first round number of hundredths that's greater than `limit`. Both are in units.

@@ -1,7 +1,7 @@
 // Draws the histogram, with a row for each bin.
 import extra/tui { Frame }
 import ./degrees
-import ./histogram { BinCount, Histogram }
+import ./histogram { Histogram, RowCount }
 import ./labels
 import ./palette
 import ./survey { Rated, Survey }
@@ -11,7 +11,7 @@ const eighths = ["", "▏", "▎", "▍", "▌", "▋", "▊", "▉"]
 
 // The bins are chosen to fit the frame, so no cycle is ever cut off.
 pub fn draw(edit frame: Frame, found: Survey, selection: Rated?) {
-  rows = BinCount.of(frame.rows - 1) else return
+  rows = RowCount.of(frame.rows - 1) else return
   counts = histogram.of(found.listed, rows)
   tallest = counts.bins.map(bin => bin.full + bin.half).max() else return
 
