@@ -93,6 +93,16 @@ fn in_view(count: Size, rows: RowCount, selected: Size) -> (Size, Size) {
   (first, first + between)
 }
 
+// Returns the number of cycles in the fullest bin, even if that's out of view.
+pub fn Histogram.tallest(self, listed: [Rated]) -> Int? {
+  if @below is none and @above is none { return @bins.map(bin => bin.cycles()).max() }
+
+  // There may be a hundred million bins, so the empty ones aren't kept.
+  var counts = Map<Size, Int>()
+  for item in listed { counts.increment(bin_of(item.cycle.swing, @width)) }
+  counts.values().max()
+}
+
 // Returns the first round number of hundredths that's greater than `limit`. Both are in units.
 fn round_above(limit: Int) -> Int {
   claim result > limit and result > 0

@@ -1,7 +1,7 @@
-// Draws the histogram, with a row for each bin.
+// Draws the histogram, with a row for each bin that's in view.
 import extra/tui { Frame }
 import ./degrees
-import ./histogram { Histogram, RowCount }
+import ./histogram { Bin, Histogram, RowCount, Width }
 import ./labels
 import ./palette
 import ./survey { Rated, Survey }
@@ -9,40 +9,70 @@ import ./survey { Rated, Survey }
 const headings = ["Swing °C", "Full", "Half", "Wear"]
 const eighths = ["", "▏", "▎", "▍", "▌", "▋", "▊", "▉"]
 
-// The bins are chosen to fit the frame, so no cycle is ever cut off.
-pub fn draw(edit frame: Frame, found: Survey, selection: Rated?) {
-  rows = RowCount.of(frame.rows - 1) else return
-  counts = histogram.of(found.listed, rows)
-  tallest = counts.bins.map(bin => bin.full + bin.half).max() else return
+// `number` is the bin's, or none for the total of several that are out of view.
+data Row { range: Text, counts: Bin, number: Size? = none }
 
-  lines = align(cells(counts, found.wear)).map(line => tui.truncate(line, frame.columns))
+// Every listed cycle is counted in one of the rows, however many bins a chosen width makes.
+pub fn draw(edit frame: Frame, found: Survey, selection: Rated?, width: Width? = none) {
+  max_rows = RowCount.of(frame.rows - 1) else return
+  counts = histogram.of(found.listed, max_rows, width, selection?.cycle.swing else 0)
+  tallest = counts.tallest(found.listed) else return
+  selected = selection.map(item => histogram.bin_of(item.cycle.swing, counts.width))
+
+  rows = rows_of(counts)
+  lines = align(cells(rows, found.wear)).map(line => tui.truncate(line, frame.columns))
   frame.put(0, 0, lines[0], palette.strong)
   bars_start = lines[0].char_count() + 1
-  for at, bin in counts.bins {
-    is_selected = selection is some(item) and item.cycle.swing.units / counts.width.units == at
-    style = if is_selected { palette.selected } else { palette.plain }
+  for at, row in rows {
+    if row.number is none {
+      frame.put(0, at + 1, lines[at + 1], palette.muted)
+      continue
+    }
+
+    style = if row.number == selected { palette.selected } else { palette.plain }
     frame.put(0, at + 1, lines[at + 1], style)
     frame.put(
       bars_start,
       at + 1,
-      bar(bin.full + bin.half, tallest, frame.columns - bars_start),
+      bar(row.counts.cycles(), tallest, frame.columns - bars_start),
       style,
     )
   }
 }
 
-fn cells(counts: Histogram, total_wear: F64) -> List<List<Text>> {
-  var rows: List<List<Text>> = [headings.map(heading => Text(heading))]
+fn rows_of(counts: Histogram) -> List<Row> {
+  var rows = List<Row>()
+  if counts.below is some(total) {
+    rows.push(Row { range: "< {bound(counts, 0)}", counts: total })
+  }
+
   for at, bin in counts.bins {
-    rows.push([
-      "{degrees.exact(counts.width * at)}–{degrees.exact(counts.width * (at + 1))}",
-      bin.full.with_commas(),
-      bin.half.with_commas(),
-      labels.share_of(bin.wear, total_wear),
-    ])
+    range = "{bound(counts, at)}–{bound(counts, at + 1)}"
+    rows.push(Row { range, counts: bin, number: counts.first + at })
+  }
+
+  if counts.above is some(total) {
+    rows.push(Row { range: "≥ {bound(counts, counts.bins.size)}", counts: total })
   }
 
   rows
+}
+
+// Returns the lower bound of the bin that's at this position among those in view.
+fn bound(counts: Histogram, at: Size) -> Text { degrees.exact(counts.width * (counts.first + at)) }
+
+fn cells(rows: [Row], total_wear: F64) -> List<List<Text>> {
+  var lines: List<List<Text>> = [headings.map(heading => Text(heading))]
+  for row in rows {
+    lines.push([
+      row.range,
+      row.counts.full.with_commas(),
+      row.counts.half.with_commas(),
+      labels.share_of(row.counts.wear, total_wear),
+    ])
+  }
+
+  lines
 }
 
 // Joins each row's cells, lining them up on the right.

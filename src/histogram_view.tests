@@ -4,9 +4,14 @@ type Level = Int where -40 <= it <= 85
 type Rows = Int where 2 <= it <= 30
 
 // Returns the words on each row that's drawn.
-fn drawn(found: Survey, rows: Int) -> List<List<Text>> {
+fn drawn(
+  found: Survey,
+  rows: Int,
+  width: Width? = none,
+  selection: Rated? = none,
+) -> List<List<Text>> {
   var frame = Frame.new((40, rows))
-  draw(edit frame, found, none)
+  draw(edit frame, found, selection, width)
   frame.text()
     .lines()
     .filter(line => not line.is_blank())
@@ -77,6 +82,48 @@ test "the printed swings fall in the printed bins as they're counted" (
     counted = words[1..3].sum(word => word.to_int() else panic("a count"))
     expect counted == printed.count(swing => bounds[0] <= swing < bounds[1])
   }
+}
+
+test "bins that are out of view are added up with no bar, and still set the bars' scale" {
+  found = explore(nested).survey
+  expect drawn(found.value, 4, 15, found.listed[1]).map(words => words.join(" "))
+    == ["Swing °C Full Half Wear", "< 30 2 1 7%", "30–45 1 0 20% ████████", "≥ 45 0 1 73%"]
+}
+
+type Hundredths = Int where 1 <= it <= 3000
+type Roomy = Int where 4 <= it <= 30
+
+test "with a chosen width, the rows count each listed cycle once, and show the selected one's bin" (
+  levels: List<Level>,
+  hundredths: Hundredths,
+  rows: Roomy,
+  choice: u8,
+) {
+  found = explore([0, 85] + levels.map(level => Int(level))).survey
+  (width, selection) =
+    (Width(degrees.hundredth * hundredths), found.listed[choice % found.listed.size])
+  var next: degrees.Swing = 0, total = 0
+  for words in drawn(found.value, rows, width, selection)[1..] {
+    (low, high, at) = match words[0] {
+      "<" => (read_swing("0"), read_swing(words[1]), 2)
+      "≥" => (read_swing(words[1]), read_swing("1000"), 2)
+      else => {
+        bounds = words[0].split_text("–").map(bound => read_swing(bound))
+        expect bounds[0].units % width.units == 0 and bounds[1] - bounds[0] == width
+        (bounds[0], bounds[1], 1)
+      }
+    }
+
+    inside = found.listed.filter(item => low <= item.cycle.swing < high)
+    expect low == next
+    expect words[at].to_int() == inside.count(item => item.cycle.is_full())
+    expect words[at + 1].to_int() == inside.count(item => not item.cycle.is_full())
+    if low <= selection.cycle.swing < high { expect words[0].contains("–") }
+    next = high
+    total += inside.size
+  }
+
+  expect total == found.listed.size
 }
 
 fn read_swing(text: Str) -> degrees.Swing { degrees.parse_swing(text) else panic("not a swing") }
