@@ -1,6 +1,7 @@
 // The program's state, and what the user can do to it. Nothing here knows about the screen.
 import ./clock { Time }
 import ./degrees { Swing }
+import ./histogram { Width }
 import ./life { LifeTable }
 import ./rainflow { Cycle }
 import ./recording { Recording }
@@ -26,6 +27,8 @@ pub type Explorer {
   pub window: Window,
   // The time of the sample from which the next stretch will be set aside.
   pub readonly mark: Time? = none,
+  // The width of the histogram's bins, if the user chose one.
+  pub readonly bin_width: Width?,
   pub shows_help: Bool = false,
   // The last key would have left fewer than two readings.
   pub shows_refusal: Bool = false,
@@ -57,6 +60,7 @@ pub type Explorer {
   )
 
   claim @selected < max(@survey.listed.size, 1)
+  claim every method { @bin_width == old @bin_width }
   claim every method {
     identical(@loaded, old @loaded)
       and identical(@joint, old @joint)
@@ -64,9 +68,16 @@ pub type Explorer {
         or (identical(@record, old @record) and identical(@ranked, old @ranked)))
   }
 
-pub fn Explorer.new(take record: Recording, take joint: LifeTable, threshold: Swing) -> Explorer {
+pub fn Explorer.new(
+  take record: Recording,
+  take joint: LifeTable,
+  threshold: Swing,
+  bin_width: Width? = none,
+) -> Explorer {
   claim identical(result.record.value, old record) and identical(result.joint.value, old joint)
-  claim result.survey.threshold == threshold and result.selected == 0
+  claim result.survey.threshold == threshold
+    and result.selected == 0
+    and result.bin_width == bin_width
   claim result.window.first == result.record.times[0]
   claim result.window.last == result.record.times[result.record.times.size - 1]
 
@@ -80,6 +91,7 @@ pub fn Explorer.new(take record: Recording, take joint: LifeTable, threshold: Sw
     loaded,
     joint: Frozen.of(joint),
     selected: 0,
+    bin_width,
   }
 }
 

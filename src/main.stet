@@ -17,6 +17,10 @@ import ./sieve { Rules }
 import ./stretch { Skip }
 import ./view
 
+type BinWidth = Degrees
+  where 0.01 <= it <= 1000 and it % degrees.hundredth == 0,
+    "has to be a whole number of hundredths, from 0.01 to 1000"
+
 // Explores the heating and cooling cycles in a temperature record.
 data Options {
   record: cli.File,      // CSV rows of a time and a temperature in °C
@@ -27,6 +31,7 @@ data Options {
   max: Degrees?,         // set aside readings above this
   spike: sieve.Height?,  // set aside a reading that's more than this above or below both neighbours
   skip: List<Skip>,      // set aside the readings from one time to another, both included
+  bin: BinWidth?,        // the width of the histogram's bins, in whole hundredths (0.01 to 1000)
 }
   where not (min is some(lowest) and max is some(highest) and lowest > highest),
     "--min is above --max"
@@ -39,7 +44,8 @@ Options is cli.Cli {
   min as "--min DEGREES",
   max as "--max DEGREES",
   spike as "--spike DEGREES",
-  skip as "--skip FROM/TO"
+  skip as "--skip FROM/TO",
+  bin as "--bin DEGREES"
 }
 
 // How long the program has to finish after a signal such as SIGTERM.
@@ -89,7 +95,7 @@ fn run(options: Options) -> ui.Ending {
   joint = load(options.life, life.parse)
   rules = Rules { min: options.min, max: options.max, spike: options.spike, skips: options.skip }
   record = load(options.record, text => recording.parse(text, options.column, rules))
-  var app = Explorer.new(record, joint, options.noise)
+  var app = Explorer.new(record, joint, options.noise, options.bin)
   run_on_screen(edit app)
 }
 

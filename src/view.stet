@@ -68,7 +68,7 @@ fn show_tables(edit app: Explorer) {
   ui.row(height: :percent(30), gap: 2, () => {
     cycle_list.show(edit app)
     ui.canvas(width: :percent(42), (edit frame) => {
-      histogram_view.draw(edit frame, app.survey.value, app.selection())
+      histogram_view.draw(edit frame, app.survey.value, app.selection(), app.bin_width)
     })
   })
 }

@@ -1,4 +1,5 @@
 import ./astm
+import ./histogram
 import ./life
 import ./recording
 import ./samples { explore, explore_csv, nested }
@@ -457,4 +458,28 @@ test "after any edits, the results are those of a file with blanks, and the opti
 
   skips = app.skip_options().words().filter_map(word => Skip.read(word.trim_prefix("--skip=")))
   expect explore_csv(csv, 2, Rules { ..rules, skips }).record.value == app.record.value
+}
+
+type Hundredths = Int where 1 <= it <= 100_000
+
+fn with_bins(app: Explorer, width: degrees.Degrees) -> Explorer {
+  Explorer.new(app.record.value, app.joint.value, app.survey.threshold, histogram.Width(width))
+}
+
+test "a chosen width changes nothing but the histogram, whatever keys are pressed" (
+  levels: List<Level>,
+  choices: List<u8>,
+  hundredths: Hundredths,
+) {
+  var plain = explore([20, 30] + levels.map(level => Int(level))), keys = ""
+  var binned = with_bins(plain, degrees.hundredth * hundredths)
+  for choice in choices.first_items(12) { keys.push_char(Char(all_keys[choice % all_keys.size])) }
+  (expected, found) = (press(edit plain, keys).text(), press(edit binned, keys).text())
+  expect binned.survey.value == plain.survey.value
+  for at, line in found.lines() {
+    // The histogram is to the right of the list.
+    columns = if 14 <= at < 21 { 46 } else { 80 }
+    expect line.pad_end(80).char_list()[..columns]
+      == expected.lines()[at].pad_end(80).char_list()[..columns]
+  }
 }
