@@ -178,6 +178,22 @@ pub fn Explorer.visit_outer(edit self) {
   if @survey.listed[position].cycle.encloses(inner) { @visit(position) }
 }
 
+pub type Toward = smaller | larger
+
+// Selects the cycle with the greatest wear in the next bin that has any. It does nothing if no
+// width was chosen, since all the bins are then in view.
+pub fn Explorer.step_bin(edit self, toward: Toward) {
+  width = @bin_width else return
+  current = @selection() else return
+  from = histogram.bin_of(current.cycle.swing, width)
+  var nearest = Int.max_value()
+  for position, item in @survey.listed {
+    offset = histogram.bin_of(item.cycle.swing, width) - from
+    distance = if toward is :larger { offset } else { -offset }
+    if 0 < distance < nearest { (@selected, nearest) = (position, distance) }
+  }
+}
+
 // The thresholds that the keys step through. The command line can give any other.
 const thresholds: [Swing] = [
   0, 0.01, 0.02, 0.05, 0.1, 0.2, 0.3, 0.5, 1, 2, 3, 5, 10, 20, 30, 50, 100,

@@ -91,6 +91,8 @@ fn handle_keys(edit app: Explorer) {
   if is_typed("o") { app.visit_outer() }
   if is_typed(",") { app.step(:earlier) }
   if is_typed(".") { app.step(:later) }
+  if is_typed(`{`) { app.step_bin(:smaller) }
+  if is_typed(`}`) { app.step_bin(:larger) }
   if is_typed("[") { app.jump_to(:start) }
   if is_typed("]") { app.jump_to(:end) }
 

@@ -483,3 +483,26 @@ test "a chosen width changes nothing but the histogram, whatever keys are presse
       == expected.lines()[at].pad_end(80).char_list()[..columns]
   }
 }
+
+test "the braces step through the bins that have cycles, and stop at each end" {
+  // The list is 80°, 30°, 20°, 10° and 1°, of which the last two share a bin.
+  (keys, position) =
+    each((`{`, 1), (`{{`, 2), (`{{{`, 3), (`{{{{`, 3), (`{{{}`, 2), (`{}`, 0), (`}`, 0))
+  var app = with_bins(explore(nested), 15)
+  _ = press(edit app, keys)
+  expect app.selected == position and app.window == explore(nested).window
+}
+
+test "they reach every cycle's bin on the smallest terminal" {
+  var app = with_bins(explore(nested), 0.01)
+  for range in ["30–30.01", "20–20.01", "10–10.01", "1–1.01"] {
+    runs = press(edit app, `{`, (72, 18)).runs().flat_map(row => row)
+    expect runs.any(run => run.style == palette.selected and run.text.trim().starts_with(range))
+    expect runs.any(run => run.text.contains("≥"))
+  }
+}
+
+test "they do nothing with no chosen width, or no cycles" {
+  app = each(explore(nested), with_bins(explore(nested, 100), 5))
+  expect lines_after(app, each(`{`, `}`)) == lines_after(app)
+}
