@@ -95,6 +95,20 @@ pub fn Explorer.new(
   }
 }
 
+// The bins' width makes no difference to the cycles, their order or the wear.
+pub proof fn bins_change_no_cycle(
+  record: Recording,
+  joint: LifeTable,
+  threshold: Swing,
+  width: Width,
+) {
+  claim if Explorer.new(record, joint, threshold, width) returns binned
+      and Explorer.new(record, joint, threshold) returns plain {
+    identical(binned.survey.listed, plain.survey.listed)
+      and identical(binned.survey.wear, plain.survey.wear)
+  }
+}
+
 pub fn Explorer.selection(self) -> Rated? { @survey.listed.get(@selected) }
 
 // Does nothing if the list has no such position.
@@ -293,7 +307,7 @@ spec fn keeps_selection(before: Explorer, after: Explorer) -> Bool {
   }
 }
 
-// It makes no difference what else was set aside and then undone.
+// It makes no difference what else was set aside and then undone, or how wide the bins are.
 pub proof fn only_what_is_in_force_counts(a: Explorer, b: Explorer) {
   require identical(a.loaded, b.loaded) and identical(a.joint, b.joint)
   require a.skipped == b.skipped and a.survey.threshold == b.survey.threshold

@@ -26,6 +26,32 @@ spec fn is_in_bin(item: Rated, bin: Int, width: Width) -> Bool {
   bin * width.units <= item.cycle.swing.units < (bin + 1) * width.units
 }
 
+spec fn is_below(item: Rated, bin: Int, width: Width) -> Bool {
+  item.cycle.swing.units < bin * width.units
+}
+
+spec fn totals_below(total: Bin, listed: [Rated], bin: Int, width: Width) -> Bool {
+  total.full
+      == listed.count(item => item.cycle.closes_at is not none and is_below(item, bin, width))
+    and total.half
+      == listed.count(item => item.cycle.closes_at is none and is_below(item, bin, width))
+}
+
+spec fn totals_above(total: Bin, listed: [Rated], bin: Int, width: Width) -> Bool {
+  total.full
+      == listed.count(item => item.cycle.closes_at is not none and not is_below(item, bin, width))
+    and total.half
+      == listed.count(item => item.cycle.closes_at is none and not is_below(item, bin, width))
+}
+
+spec fn cycles_in(total: Bin?) -> Int {
+  if total is some(bin) { bin.full + bin.half } else { 0 }
+}
+
+spec fn rows_for(total: Bin?) -> Int {
+  if total is none { 0 } else { 1 }
+}
+
 // If no width is chosen, it uses the narrowest round one for which all the bins fit. If they don't
 // fit, those in view are around the bin of the `selected` swing.
 pub fn of(
@@ -43,9 +69,29 @@ pub fn of(
       )
   }
 
-  // No cycle falls outside the bins, and no bin falls off the screen.
-  claim if chosen is none {
-    result.bins.sum(bin => bin.full + bin.half) == listed.size and result.bins.size <= max_rows
+  claim if result.below is some(total) { totals_below(total, listed, result.first, result.width) }
+  claim if result.above is some(total) {
+    totals_above(total, listed, result.first + result.bins.size, result.width)
+  }
+
+  // No cycle falls outside the rows, and no row falls off the screen.
+  claim cycles_in(result.below)
+      + result.bins.sum(bin => bin.full + bin.half)
+      + cycles_in(result.above)
+    == listed.size
+  claim if chosen is none or max_rows >= 3 {
+    rows_for(result.below) + result.bins.size + rows_for(result.above) <= max_rows
+  }
+
+  // A chosen width is kept, whatever the record and the room. Any other leaves no bin out of view.
+  claim if chosen is some(given) {
+    result.width == given
+  } else {
+    result.first == 0 and result.below is none and result.above is none
+  }
+
+  claim if listed.any(item => item.cycle.swing == selected) {
+    result.first <= selected.units / result.width.units < result.first + result.bins.size
   }
 
   var largest: Swing = 0
@@ -55,7 +101,24 @@ pub fn of(
   (first, end) = in_view(count, max_rows, bin_of(selected, width))
 
   var bins = List.filled(end - first, Bin {}), below = Bin {}, above = Bin {}
-  for item in listed {
+  prove every item in listed { item.cycle.swing <= largest }
+  prove every item in listed { is_below(item, count, width) }
+  for done, item in listed {
+    invariant bins.size == end - first
+    invariant every at, bin in bins {
+      bin.full == listed[..done].count(
+        seen => seen.cycle.closes_at is not none and is_in_bin(seen, first + at, width)
+      )
+        and bin.half == listed[..done].count(
+          seen => seen.cycle.closes_at is none and is_in_bin(seen, first + at, width)
+        )
+    }
+
+    invariant totals_below(below, listed[..done], first, width)
+    invariant totals_above(above, listed[..done], end, width)
+    invariant cycles_in(below) + bins.sum(bin => bin.full + bin.half) + cycles_in(above) == done
+    invariant (first > 0 or cycles_in(below) == 0) and (end < count or cycles_in(above) == 0)
+
     at = bin_of(item.cycle.swing, width)
     if at < first {
       below.add(item)
@@ -83,6 +146,9 @@ fn Bin.add(edit self, item: Rated) {
 // Of `count` bins, returns the first that's in view and the one after the last. The rest take a row
 // on each side that has any.
 fn in_view(count: Size, rows: RowCount, selected: Size) -> (Size, Size) {
+  claim result.0 <= result.1 <= count
+  claim if selected < count { result.0 <= selected < result.1 }
+
   if count <= rows { return (0, count) }
   between = max(rows - 2, 1)
   first = selected - between / 2
