@@ -10,9 +10,11 @@ const patience = 120s
 // `screen` is a terminal emulator.
 pub type Driver { child: exec.Child, screen: tui.Pane }
 
+pub type Setup = plain | rules | narrowest_bins
+
 // Starts the program on pack.csv, which the caller has written. A full cycle of n degrees uses n²
 // millionths of the joint's life.
-pub fn start(has_rules: Bool = false) -> Driver {
+pub fn start(setup: Setup = :plain) -> Driver {
   io.save("life.csv", "10,10000\n100,100\n")
   program = Env.get("PROGRAM") else panic("PROGRAM isn't set")
   options = exec.Start {
@@ -23,10 +25,10 @@ pub fn start(has_rules: Bool = false) -> Driver {
     input_permit: exec.any_input(),
   }
 
-  outcome = if has_rules {
-    exec.start("{program} pack.csv life.csv --min=-40 --spike=10", options)
-  } else {
-    exec.start("{program} pack.csv life.csv", options)
+  outcome = match setup {
+    :plain => exec.start("{program} pack.csv life.csv", options)
+    :rules => exec.start("{program} pack.csv life.csv --min=-40 --spike=10", options)
+    :narrowest_bins => exec.start("{program} pack.csv life.csv --bin=0.01", options)
   }
 
   :started(child) = take outcome else panic("it didn't start")

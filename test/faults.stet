@@ -20,7 +20,7 @@ fn main() {
     for second in 0..=days * 2 * half_day { add("{second},{reading(second)}\n".bytes) }
   })
 
-  var program = driver.start(has_rules: true)
+  var program = driver.start(:rules)
   program.expect_after("", "4,060,753 samples over 47d 0h · 48 set aside")
   program.expect_after("1]", "Near 120.00° at 5d 18:53:20")
   program.expect_after("x", "Near 120.00° at 5d 18:53:21")
