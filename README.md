@@ -39,6 +39,27 @@ A few bad readings can swamp the wear. Once they're set aside, the cycles, the h
 
 **By eye.** `x` sets aside the reading that the `Near` line shows. For a stretch, press `m` at one end, which marks its column with `◆`, and `x` at the other. `u` undoes each `x` in turn. When you quit, by `q` or Ctrl-C, the program prints a `--skip=FROM/TO` for each `x` that's in force. Add that line to the same command to set the same readings aside again.
 
+## The histogram's bins
+The bins' width is chosen so that they all fit the terminal. To compare sensors or runs, set it with `--bin DEGREES`, which takes a whole number of hundredths from 0.01 to 1000.
+
+    tmp/main examples/pack.csv examples/life.csv --bin 5
+
+The bins start at 0, and each includes its lower bound and not its upper one. The width stays when you resize the terminal, change the threshold or set readings aside. It never changes the cycles, their order or the wear.
+
+If the bins don't all fit, those around the selected cycle's are shown. The rest are added up in a dim row on each side, so every listed cycle is still counted. `{` and `}` step through the bins that have cycles, and a taller terminal shows more at once.
+
+```
+Swing °C Full Half Wear
+    < 30   81    1  13%
+   30–35    4    0   8% █
+   35–40    1    0   2% ▎
+   40–45    2    0   8% ▌
+   45–50    2    0  11% ▌
+    ≥ 50    2    4  57%
+```
+
+Long bounds, or narrow bins with millions of cycles, can need a wider terminal. The bars give way first, and a row that's still too long ends in `…`.
+
 ## The screen
 
 ```
@@ -78,6 +99,7 @@ Under the trace, each bar is a cycle from its valley ▼ to its peak ▲ or back
 | `[` `]` | Jump to the selected cycle's start or end |
 | `i` `o` | Go in to its worst inner cycle, or out to the one that it interrupts |
 | `,` `.` | Step to the previous or the next peak or valley, and select its cycle |
+| `{` `}` | With `--bin`, select the worst cycle in the next lower or higher bin that has any |
 | `+` `-` `0` | Zoom in on the cursor, out, or to the whole record |
 | Left, Right, `h` `l` | Pan. With Shift, pan by half a screen |
 | `<` `>` | Lower or raise the noise threshold |
@@ -89,6 +111,8 @@ Under the trace, each bar is a cycle from its valley ▼ to its peak ▲ or back
 Six months at one sample a second (15.5 million rows) loaded in 5 seconds and 1.2 GB, and a key then took under 0.1 s. With a threshold of 0, which lists millions of noise cycles, a key took up to 0.6 s.
 
 With four million noisy rows, an `x` or a `u` took 0.4 to 0.5 s. Memory peaked at 370 MB after one, and at 460 MB after a hundred. If every one of the rows is a peak or a valley above the threshold, the first took up to 1.2 s, and later ones up to 0.9 s.
+
+With five million listed cycles, `--bin 0.01` added about 0.07 s to a key. With two million that were nearly all in different bins, it added 0.5 s.
 
 ## What's proved
 These hold for the samples and the life table once they're read, and stop short of the screen.
@@ -106,7 +130,12 @@ These hold for the samples and the life table once they're read, and stop short 
 - A full cycle's wear is the life table's for its swing, and a half cycle's is half of that. A swing that's in the table has exactly its row's life. Any other's is worked out from the rows on each side of it, or the two at the nearer end. That arithmetic is only tested.
 - The extrapolated part of the total is added up from just the listed cycles whose swing is outside the life table, wherever the window is. Whether that earns a `~` is only tested.
 - The list runs from the greatest wear to the least, and of cycles with equal wear the earlier is first.
-- Each of the histogram's bins counts exactly the listed full and half cycles of its size. Every listed cycle is in a bin, and there are no more bins than were asked for.
+- Each of the histogram's bins counts exactly the listed full and half cycles of its size. So does each total for the bins that are out of view. Between them they count every listed cycle once, and given three rows or more, they take no more than they're given.
+
+**The bins' width**
+- With a chosen width, which bin counts a swing depends on nothing but its size and that width. The bin of the selected swing is in view. With no chosen width, every bin is. Passing `--bin` and the selection to the histogram is only tested.
+- Selecting a cycle, changing the threshold, and setting readings aside or putting them back all keep the chosen width.
+- The width makes no difference to the listed cycles, their order or the wear.
 
 **Moving around**
 - A jump puts the cursor on that end of the selected cycle, inside the window. Zooming to a cycle puts its first and last moments in the window.
@@ -134,5 +163,6 @@ These hold for the samples and the life table once they're read, and stop short 
 - That the total has a `~` just when more than a tenth of it is extrapolated, against a model and at exact ties.
 - That the options together set aside the right readings of a file, against a model.
 - Which stretch an `x` takes and when it's refused, that the results match a file with blanks, and that the printed line sets the same readings aside. Those are compared with a model too.
+- Which widths `--bin` accepts, which other bins are in view, and which cycle `{` or `}` selects.
 - Everything about drawing, including the chart's marks and scales, the histogram's printed numbers and the lanes of the bars, and which key does what.
-- The built program on a pseudo-terminal, with 90 days of samples whose cycles are known, and with bad readings among four million.
+- The built program on a pseudo-terminal, with 90 days of samples whose cycles are known, with bad readings among four million, and with a hundred million bins.
