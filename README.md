@@ -115,7 +115,7 @@ With four million noisy rows, an `x` or a `u` took 0.4 to 0.5 s. Memory peaked a
 With five million listed cycles, `--bin 0.01` added about 0.07 s to a key. With two million that were nearly all in different bins, it added 0.5 s.
 
 ## What's proved
-These hold for the samples and the life table once they're read, and stop short of the screen.
+The proofs cover what the program works out from the samples and the life table. Reading the files and options, which key does what, and getting the results onto the screen are only tested. It isn't proved that the program never crashes.
 
 **Counting**
 - Each cycle runs between two samples of the record at which the temperature stops rising or falling. Nothing between them is hotter or colder, and its swing is their difference.
@@ -127,26 +127,27 @@ These hold for the samples and the life table once they're read, and stop short 
 
 **Wear and the list**
 - The listed cycles are just those of the whole record that reach the noise threshold, wherever the window is. The total wear is worked out from those alone.
-- A full cycle's wear is the life table's for its swing, and a half cycle's is half of that. A swing that's in the table has exactly its row's life. Any other's is worked out from the rows on each side of it, or the two at the nearer end. That arithmetic is only tested.
+- A full cycle's wear is the life table's for its swing, and a half cycle's is half of that. A swing that's in the table has exactly its row's life. Any other swing's life comes from the rows on each side of it, or from the two at the nearer end of the table. That arithmetic is only tested.
 - The extrapolated part of the total is added up from just the listed cycles whose swing is outside the life table, wherever the window is. Whether that earns a `~` is only tested.
 - The list runs from the greatest wear to the least, and of cycles with equal wear the earlier is first.
-- Each of the histogram's bins counts exactly the listed full and half cycles of its size. So does each total for the bins that are out of view. Between them they count every listed cycle once, and given three rows or more, they take no more than they're given.
+- Each of the histogram's bins counts exactly the listed full and half cycles of its size. So does each total for the bins that are out of view. Together they count every listed cycle once. They fit the histogram's height, if that's three rows or more.
 
 **The bins' width**
-- With a chosen width, which bin counts a swing depends on nothing but its size and that width. The bin of the selected swing is in view. With no chosen width, every bin is. Passing `--bin` and the selection to the histogram is only tested.
+- With a chosen width, a swing's bin depends only on its size and that width. The selected swing's bin is in view. With no chosen width, every bin is in view.
 - Selecting a cycle, changing the threshold, and setting readings aside or putting them back all keep the chosen width.
 - The width makes no difference to the listed cycles, their order or the wear.
 
 **Moving around**
 - A jump puts the cursor on that end of the selected cycle, inside the window. Zooming to a cycle puts its first and last moments in the window.
 - Panning moves the cursor the way that was asked, until it's at that end of the record, and doesn't zoom.
-- Changing the threshold leaves the window alone, and keeps the selected cycle unless that's now noise.
+- Changing the threshold leaves the window alone, and keeps the selected cycle unless that's now noise. Which threshold `<` or `>` steps to is only tested.
 
 **Setting readings aside**
-- Of the readings that it's given, the rule for `--spike` and `--skip` picks just the spikes and those in a stretch. No reading on a steady rise or fall, or on a flat peak, is a spike. Applying the options to a file is only tested.
-- The samples that are counted are just those that were loaded and are outside every stretch set aside by eye, each with its own time and temperature. Every other one is counted once as set aside, and the count of missing readings stays.
-- An `x` adds one stretch and clears the mark, or else changes no reading, mark or window. A `u` takes off the latest stretch. The cycles and the wear are the same whatever else was set aside and then undone.
-- After either, the threshold stays, and so do the window and the cursor as far as the kept readings allow. The selected cycle stays if one with the same ends is listed, and otherwise the top is selected.
+- `--spike` and `--skip` pick out just the spikes and the readings in a skipped stretch. No reading on a steady rise or fall, or on a flat peak, is a spike. Leaving the picked readings out of the record is only tested, and so is applying `--min` and `--max`.
+- Setting a stretch aside by eye takes out just the readings in it, and changes no others. Each is counted once as set aside, and the count of missing readings stays.
+- An `x` either sets one stretch aside and clears the mark, or is refused and changes nothing. Which stretch it takes, and when it's refused, are only tested.
+- A `u` undoes the latest `x`, and gives back exactly the cycles and wear that you'd have without it.
+- After an `x` or a `u`, the threshold stays, and so do the window and the cursor as far as the kept readings allow. The selected cycle stays if one with the same ends is listed, and otherwise the top is selected.
 
 **The files**
 - In a record that's accepted, the samples' times rise. In a life table that's accepted, no swing repeats, every life is at least one cycle, and no larger swing has a longer life.
@@ -163,6 +164,7 @@ These hold for the samples and the life table once they're read, and stop short 
 - That the total has a `~` just when more than a tenth of it is extrapolated, against a model and at exact ties.
 - That the options together set aside the right readings of a file, against a model.
 - Which stretch an `x` takes and when it's refused, that the results match a file with blanks, and that the printed line sets the same readings aside. Those are compared with a model too.
-- Which widths `--bin` accepts, which other bins are in view, and which cycle `{` or `}` selects.
+- Which widths `--bin` accepts, that the histogram is given that width and the selected cycle, and which other bins are in view.
+- How far a key pans or zooms, and which cycle `i`, `o`, `,`, `.`, `{` or `}` selects.
 - Everything about drawing, including the chart's marks and scales, the histogram's printed numbers and the lanes of the bars, and which key does what.
 - The built program on a pseudo-terminal, with 90 days of samples whose cycles are known, with bad readings among four million, and with a hundred million bins.
