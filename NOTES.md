@@ -1,8 +1,5 @@
 # Notes
 
-## Open question
-- What should happen when `--bin` makes more bins than there are rows? The example has 16 bins of 5°, and 80 by 24 has room for 6. Widening them would break rule 14, and cutting some off would break rule 4. So for now the bins around the selected cycle's are shown, and the rest are added up in a row on each side, such as `< 55` and `≥ 75`. `{` and `}` step through the bins, since a long record can have thousands of cycles in the list between one bin and the next.
-
 ## Rules that must always hold
 1. No swing is lost or counted twice. One that doesn't close is kept as a half cycle.
 2. A cycle points to the moments that made it: a real peak and a real valley of my record.
@@ -32,11 +29,12 @@
 - A histogram bin includes its lower bound and not its upper one. Its width is a whole number of hundredths of a degree, and a swing is shown rounded down so that it reads as in its bin. The bins run from 0 to the one with the largest listed swing.
 - `--bin` sets that width, from 0.01 to 1000, and no key or resize changes it. Without it, the width is chosen to fit the terminal, and `{` and `}` do nothing.
 - A bin's bar is scaled to the fullest bin, even if that's out of view. A row that adds up several bins has no bar.
-- Temperatures are kept to a millionth of a degree, and times to a microsecond. They're rounded before they're compared with a limit or a stretch. `--min`, `--max` and `--spike` take at most six places, as `--noise` does, and sizes up to about 9e12.
+- Temperatures are kept to a millionth of a degree, and times to a microsecond. A date is rounded down, and the others to the nearest. They're rounded before they're compared with a limit or a stretch. `--min`, `--max` and `--spike` take at most six places, as `--noise` does, and sizes up to about 9e12.
 - A temperature below -273.15 or above 1,000,000 is refused as a sensor's fault, even in a stretch that's skipped, unless it's beyond `--min` or `--max`. A word such as `inf` is always refused. A fault code within that range, such as 9999, is read as a temperature. A reading that's blank or NaN is left out, and counted at the top of the screen. Counting and the chart carry straight on across a gap, and a stretch with no rows isn't counted as missing.
 - A last line with no line break is read like any other, so one that's cut from `45.6` to `4` is 4°.
 - A time that repeats or goes back is refused, even in a row with no reading, or where each sensor has its own row. So is a file that mixes seconds, dates with a zone and dates without one. Dates with a zone are shown in UTC, and seconds as days and hours since 0.
 - If the top line doesn't fit, the overview of the window shrinks, and then the sensor's name is cut short. If it wouldn't fit even with no name, the record's length is left out. The counts of missing and set-aside readings stay.
+- Keys still work while the terminal is too small to show what they do.
 - A number that doesn't fit ends in `…`. The line under the chart first leaves out the window's length.
 - A time that's only digits is seconds, even if it looks like the date `20260301`.
 - Decimal commas are refused, where they can be told from separators. So is a life table in which a swing repeats, a life is under one cycle, or a larger swing has a longer life.

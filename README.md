@@ -22,7 +22,7 @@ These are refused, with the file, the line and the cell at fault, and exit code 
 - A life that's written as one to three digits, a point and three digits, whatever the separator. For `160.000`, write `160000` or `160`. Swings and temperatures may have three places.
 
 ### Limits
-- Only the headings above are noticed. A file with no headings, or with ones such as `temp_F` or `time (ms)`, is taken to be in the usual order, in °C and in seconds.
+- Only the headings above are noticed. A file with no headings, or with ones such as `temp_F`, `degrees F`, `time (ms)`, `2Nf` or `Half cycles`, is taken to be in the usual order, in °C, in seconds and in whole cycles. A first column of row numbers goes unnoticed too, and is read as the times.
 - A log that spans a clock change needs its times written with their zone, as in `2026-10-25T02:30+01:00`. Without it, the hour that repeats is refused, and the hour that's skipped looks like a gap.
 - A last line that's cut inside a number can't be detected: `45.6` cut to `4` is read as 4 °C.
 - Nor can a decimal comma in every row of a record that's separated by commas and has no headings. The row `0,20,5` is read as 20 °C and a second sensor.
