@@ -457,3 +457,34 @@ test "a swing on a chosen bound is in the bin above it, and one just short is be
   expect run_with("0,20 / 1,20.3 / 2,20.001 / 3,20.2", "--bin 0.1 --noise 0") == 0
   expect bins() == "0–0.1 0 0 / 0.1–0.2 0 1 18% / 0.2–0.3 0 1 41% / 0.3–0.4 0 1 41%"
 }
+
+// Returns the example's second line after these keys.
+fn totals_after(options: Str, keys: Str) -> Text {
+  if keys != "" { Stdin.after(500ms, keys) }
+  expect run_example(options) == 0
+  last_screen().text().lines()[1]
+}
+
+test "< and > come back to the threshold that --noise gave" {
+  (keys, full, threshold) = each(
+    ("", 90, "0.7"),
+    (">", 85, "1"),
+    ("><", 90, "0.7"),
+    ("><<", 92, "0.5"),
+    ("><<>", 90, "0.7"),
+    ("><<>]xu><", 90, "0.7"),
+  )
+  line = totals_after("--noise 0.7", keys)
+  expect line.contains(" {full} full") and line.ends_with("noise < {threshold}°")
+}
+
+test "that may be beyond the other steps, or one of them" {
+  (options, keys, threshold) = each(
+    ("--noise 500", "<", "100"),
+    ("--noise 500", "<>", "500"),
+    ("--noise 500", "<>>", "500"),
+    ("--noise 1", "<", "0.5"),
+    ("", ">", "1"),
+  )
+  expect totals_after(options, keys).ends_with("noise < {threshold}°")
+}
