@@ -29,6 +29,8 @@ pub type Explorer {
   pub readonly mark: Time? = none,
   // The width of the histogram's bins, if the user chose one.
   pub readonly bin_width: Width?,
+  // The threshold that the program started with.
+  given_threshold: Swing,
   pub shows_help: Bool = false,
   // The last key would have left fewer than two readings.
   pub shows_refusal: Bool = false,
@@ -59,8 +61,13 @@ pub type Explorer {
     @survey.listed.sum(item => if @joint.covers(item.cycle.swing) { 0.0 } else { item.wear }),
   )
 
+  // The threshold is always one that the keys can come back to.
+  claim @survey.threshold == @given_threshold or thresholds.has(@survey.threshold)
+
   claim @selected < max(@survey.listed.size, 1)
-  claim every method { @bin_width == old @bin_width }
+  claim every method {
+    @bin_width == old @bin_width and @given_threshold == old @given_threshold
+  }
   claim every method {
     identical(@loaded, old @loaded)
       and identical(@joint, old @joint)
@@ -76,6 +83,7 @@ pub fn Explorer.new(
 ) -> Explorer {
   claim identical(result.record.value, old record) and identical(result.joint.value, old joint)
   claim result.survey.threshold == threshold
+    and result.given_threshold == threshold
     and result.selected == 0
     and result.bin_width == bin_width
   claim result.window.first == result.record.times[0]
@@ -92,6 +100,7 @@ pub fn Explorer.new(
     joint: Frozen.of(joint),
     selected: 0,
     bin_width,
+    given_threshold: threshold,
   }
 }
 
@@ -213,16 +222,37 @@ const thresholds: [Swing] = [
   0, 0.01, 0.02, 0.05, 0.1, 0.2, 0.3, 0.5, 1, 2, 3, 5, 10, 20, 30, 50, 100,
 ]
 
+spec fn is_step(app: Explorer, threshold: Swing) -> Bool {
+  threshold == app.given_threshold or thresholds.has(threshold)
+}
+
 pub fn Explorer.raise_threshold(edit self) {
+  // It goes to the next step up, if there is one.
+  claim @survey.threshold >= old @survey.threshold
+  claim every step: Swing {
+    if is_step(self, step) and step > old @survey.threshold {
+      old @survey.threshold < @survey.threshold <= step
+    }
+  }
+
   if thresholds.first_where(step => step > @survey.threshold) is some(step) { @set_threshold(step) }
 }
 
 pub fn Explorer.lower_threshold(edit self) {
+  // It goes to the next step down, if there is one.
+  claim @survey.threshold <= old @survey.threshold
+  claim every step: Swing {
+    if is_step(self, step) and step < old @survey.threshold {
+      step <= @survey.threshold < old @survey.threshold
+    }
+  }
+
   if thresholds.last_where(step => step < @survey.threshold) is some(step) { @set_threshold(step) }
 }
 
 // The selected cycle stays selected, unless it's now noise. Then the list goes back to its top.
 fn Explorer.set_threshold(edit self, threshold: Swing) {
+  proved require is_step(self, threshold)
   claim @survey.threshold == threshold and @window == old @window
   claim if (old self).selection() is some(chosen) {
     if chosen.cycle.swing >= threshold {
