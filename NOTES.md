@@ -44,6 +44,7 @@
 - The first row is a heading if `--column` is given, or else if neither of its first two cells is a number and the first has no digit before its first letter. So `2,5;1,2E+07` is refused, and not skipped.
 - A cycle is drawn under the trace if its peak or valley is in the window, it lasts at least 1/32 of the window, and there's a lane for it. `,` and `.` pass over briefer ones. The closest zoom is four of the record's shortest steps. There the status says "no room" for those that have no lane, and selecting one gives it a lane.
 - If both ends of the selected cycle fall in one cell of the chart, it shows `[` while the cursor is on the start, and otherwise `]`.
+- `<` and `>` step through 0, 0.01, 0.02, 0.05, 0.1, 0.2, 0.3, 0.5, 1, 2, 3, 5, 10, 20, 30, 50, 100 and the threshold that `--noise` gave, in order of size.
 - Changing the threshold keeps the selected cycle, unless that's now noise. Then the top of the list is selected.
 - The chart runs from the first kept reading to the last, so a set-aside reading outside those is counted but has no `×`.
 - After `x` or `u`, the window moves or narrows only to stay within the kept readings, and never widens. If it's then closer than the closest zoom, it's the closest until the next change. The next move centers it on the cursor again.

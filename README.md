@@ -102,7 +102,7 @@ Under the trace, each bar is a cycle from its valley ▼ to its peak ▲ or back
 | `{` `}` | With `--bin`, select the worst cycle in the next lower or higher bin that has any |
 | `+` `-` `0` | Zoom in on the cursor, out, or to the whole record |
 | Left, Right, `h` `l` | Pan. With Shift, pan by half a screen |
-| `<` `>` | Lower or raise the noise threshold |
+| `<` `>` | Lower or raise the noise threshold. The one that `--noise` gave is always among the steps |
 | `x` | Set aside the `Near` reading, and everything from there to the mark if there is one |
 | `m` | Mark the `Near` reading, or clear the mark |
 | `u` | Undo the latest `x` |
@@ -140,7 +140,8 @@ The proofs cover what the program works out from the samples and the life table.
 **Moving around**
 - A jump puts the cursor on that end of the selected cycle, inside the window. Zooming to a cycle puts its first and last moments in the window.
 - Panning moves the cursor the way that was asked, until it's at that end of the record, and doesn't zoom.
-- Changing the threshold leaves the window alone, and keeps the selected cycle unless that's now noise. Which threshold `<` or `>` steps to is only tested.
+- Changing the threshold leaves the window alone, and keeps the selected cycle unless that's now noise.
+- Lowering or raising the threshold goes to the next step in order of size, and stays put if there's none. The threshold that the program started with is a step for the whole run.
 
 **Setting readings aside**
 - `--spike` and `--skip` pick out just the spikes and the readings in a skipped stretch. No reading on a steady rise or fall, or on a flat peak, is a spike. Leaving the picked readings out of the record is only tested, and so is applying `--min` and `--max`.

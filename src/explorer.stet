@@ -217,10 +217,12 @@ pub fn Explorer.step_bin(edit self, toward: Toward) {
   }
 }
 
-// The thresholds that the keys step through. The command line can give any other.
+// The keys step through these, and the one that the command line gave.
 const thresholds: [Swing] = [
   0, 0.01, 0.02, 0.05, 0.1, 0.2, 0.3, 0.5, 1, 2, 3, 5, 10, 20, 30, 50, 100,
 ]
+
+fn Explorer.steps(self) -> List<Swing> { thresholds + [@given_threshold] }
 
 spec fn is_step(app: Explorer, threshold: Swing) -> Bool {
   threshold == app.given_threshold or thresholds.has(threshold)
@@ -235,7 +237,7 @@ pub fn Explorer.raise_threshold(edit self) {
     }
   }
 
-  if thresholds.first_where(step => step > @survey.threshold) is some(step) { @set_threshold(step) }
+  if @steps().filter(step => step > @survey.threshold).min() is some(next) { @set_threshold(next) }
 }
 
 pub fn Explorer.lower_threshold(edit self) {
@@ -247,7 +249,7 @@ pub fn Explorer.lower_threshold(edit self) {
     }
   }
 
-  if thresholds.last_where(step => step < @survey.threshold) is some(step) { @set_threshold(step) }
+  if @steps().filter(step => step < @survey.threshold).max() is some(next) { @set_threshold(next) }
 }
 
 // The selected cycle stays selected, unless it's now noise. Then the list goes back to its top.
