@@ -488,3 +488,27 @@ test "that may be beyond the other steps, or one of them" {
   )
   expect totals_after(options, keys).ends_with("noise < {threshold}°")
 }
+
+const runs_past = "a quote runs past the end of this line"
+
+test "ditto marks, or a note of two lines, are refused where the cell starts" {
+  (rows, line) = each(
+    (`t,T,note / 0,20,start / 1,30," / 2,90," / 3,40,end`, 3),
+    (`0,20," / 1,90," / 2,40,end`, 1),
+    (`t,T,note / 0,20,"two / lines" / 1,40,end`, 2),
+  )
+  expect run_with(rows, "") == 1 and only_says("pack.csv: line {line}: {runs_past}")
+}
+
+test "so is a life table's cell that spans lines" {
+  expect run_on(usual_record, "swing,cycles\n10,\"1000\n\"\n20,250\n") == 1
+  expect only_says("life.csv: line 2: {runs_past}")
+}
+
+test "a heading may span lines, and a note may be a quoted ditto mark" {
+  (rows, samples, wear) = each(
+    (`t,"T / (°C)" / 0,20 / 1,40`, 2, "0.200%"),
+    (`t,T,note / 0,20,start / 1,30,"""" / 2,90,"""" / 3,40,end`, 4, "3.70%"),
+  )
+  expect run_with(rows, "") == 0 and has_drawn(["{samples} samples"]) and shows_wear(wear)
+}
