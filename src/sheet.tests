@@ -83,3 +83,39 @@ test "so is a life table's swing" (swing: Heading, cycles: Heading) {
     expect outcome == life_outcome(rows)
   }
 }
+
+const whole_notes = ["", "ok", `""`, `""""`, `"a, b"`]
+const broken_notes = [`"`, `"two`, `lines"`, `"""`, `"a","b`]
+
+type Notes = List<u8> where 2 <= it.size <= 6
+
+test "each line below the headings is a reading, or the first that's broken is refused" (
+  notes: Notes,
+) {
+  (headings, ending) = (each("", "t,T,note\n", "t,\"T\n(°C)\",note\n"), each("\n", "\r\n", "\n\n"))
+  var text = Text(headings), first_broken: Size? = none
+  for second, choice in notes {
+    is_broken = choice % 3 == 1
+    if is_broken and first_broken is none { first_broken = text.count("\n") + 1 }
+    text.add(
+      "{second},20,{pick(if is_broken { broken_notes } else { whole_notes }, choice)}{ending}"
+    )
+  }
+
+  record = recording.parse(text) catch Problem(problem) {
+    expect first_broken is not none and problem.line == first_broken
+    return
+  }
+
+  expect first_broken is none and record.times.size == notes.size
+}
+
+test "in either file, a line break may be in any heading, and in no other cell" {
+  var cells = ["a", "b", "10", "500", "20", "40"].map(cell => Text(cell))
+  (first, at) = (each(0, 2), each(0..6))
+  cells[at] = each("\"\n{cells[at]}\"", "\"{cells[at]}\r\n\"")
+  text = cells[first..].chunks(2).map(row => row.join(",")).join("\n")
+  (refusal, plain) = ("a quote runs past the end of this line", "10,500\n20,40")
+  expect life_outcome(text) == if at < 2 { life_outcome(plain) } else { refusal }
+  expect record_outcome(text) == if at < 2 { record_outcome(plain) } else { refusal }
+}
