@@ -16,6 +16,7 @@
 13. My files are never written to.
 14. With the same `--bin`, a swing of a given size belongs to the same bin in every record.
 15. `--bin` never changes the cycles, their order or the wear.
+16. No line of a file that's accepted is hidden inside a cell of a row of readings.
 
 ## Other rules
 - Cycles are counted by the four-point method. So a repeated largest swing is one full cycle, where ASTM E1049 reports two halves.

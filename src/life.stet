@@ -17,18 +17,15 @@ pub type LifeTable { rows: List<Row> } where rows.size >= 2
 
 // Reads rows of a swing and the number of such cycles that a joint survives, in any order.
 pub fn parse(text: Str) -> LifeTable {
-  var rows = List<Row>(), is_first = true
-  sheet.each_row(text, (line, cells) => {
+  var rows = List<Row>()
+  sheet.each_row(text, none, (line, kind, cells) => {
     [swing, cycles] = cells
       else fail Problem { line, reason: "a row needs just a swing and a number of cycles" }
 
-    if is_first and sheet.is_heading(swing, cycles) {
-      check_headings(line, swing.trim(), cycles.trim())
-    } else {
-      rows.push(parse_row(line, swing.trim(), cycles.trim()))
+    match kind {
+      :headings => check_headings(line, swing.trim(), cycles.trim())
+      :values => rows.push(parse_row(line, swing.trim(), cycles.trim()))
     }
-
-    is_first = false
   })
 
   if rows.size < 2 {

@@ -25,11 +25,16 @@ spec fn are_rising(times: [Time]) -> Bool { times.strictly_sorted((a, b) => a < 
 // Reads rows that begin with a time. The temperature is in the column whose heading is `sensor`,
 // or else in the second.
 pub fn parse(text: Str, sensor: Str? = none, rules: Rules = Rules {}) -> Recording {
-  var reader = Reader {}, is_first = true
-  sheet.each_row(text, (line, cells) => {
-    is_heading = is_first and reader.read_heading(line, cells, sensor)
-    if not is_heading { reader.read_sample(line, cells, rules) }
-    is_first = false
+  var reader = Reader {}
+  sheet.each_row(text, sensor, (line, kind, cells) => {
+    if cells.size < 2 {
+      fail Problem { line, reason: "a row needs a time and a temperature" }
+    }
+
+    match kind {
+      :headings => reader.read_headings(line, cells, sensor)
+      :values => reader.read_sample(line, cells, rules)
+    }
   })
 
   if reader.clock is some(used) { rules.check_clock(used) }
@@ -62,21 +67,10 @@ type Reader {
 }
   claim are_rising(@times) and every time in @times { @latest is some(last) and time <= last }
 
-// Chooses the column, given the first row. Returns false if that row is a sample.
-fn Reader.read_heading(edit self, line: Size, cells: [Text], sensor: Str?) -> Bool {
-  if cells.size < 2 {
-    fail Problem { line, reason: "a row needs a time and a temperature" }
-  }
-
-  if sensor is some(name) {
-    @column = column_named(name, line, cells)
-  } else if not sheet.is_heading(cells[0], cells[1]) {
-    return false
-  }
-
+fn Reader.read_headings(edit self, line: Size, cells: [Text], sensor: Str?) {
+  if sensor is some(name) { @column = column_named(name, line, cells) }
   @sensor = cells[@column].trim()
   heading.check_unit(line, @sensor)
-  true
 }
 
 fn column_named(name: Str, line: Size, headings: [Text]) -> Size {

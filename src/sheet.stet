@@ -21,10 +21,18 @@ pub fn decode(bytes: [u8]) -> Text {
   text
 }
 
-// Calls `handle` with the line number and the cells of each row. The cells aren't trimmed.
-pub fn each_row(text: Str, handle: fn(Size, [Text]) fails Problem) {
+pub type RowKind = headings | values
+
+// Calls `handle` with the line number, the kind and the cells of each row. The cells aren't
+// trimmed. If the caller wants a `column` by its heading, the first row is taken for the headings.
+pub fn each_row(text: Str, column: Str?, handle: fn(Size, RowKind, [Text]) fails Problem) {
   var rows = csv.reader(text, csv.guess_separator(text)), width: Size? = none
   while next_row(edit rows) {
+    is_heading = width is none and (column is not none or are_headings(rows.row))
+
+    // A note of two lines can't be told from two ditto marks, which hide the rows between them.
+    if not is_heading and rows.row.any(cell => cell.has('\n')) { fail runs_past(rows.line) }
+
     // A row of another width may have been cut short, or have a comma inside a number.
     if width is some(expected) and rows.row.size != expected {
       reason = "this row has {rows.row.size.with_noun("cell")}, but the first has {expected}"
@@ -32,19 +40,28 @@ pub fn each_row(text: Str, handle: fn(Size, [Text]) fails Problem) {
     }
 
     width = rows.row.size
-    handle(rows.line, rows.row)
+    handle(rows.line, if is_heading { :headings } else { :values }, rows.row)
   }
 }
 
-// Tells headings from data, given the first two cells of a file. A heading is skipped, so data
-// that's badly written, such as `2,5` or `<5`, mustn't pass for one. But a sensor may be named
-// `101 (C)`, so only the first cell has to begin with a word.
-pub fn is_heading(first: Str, second: Str) -> Bool {
+// Tells headings from data, given the first row of a file. A heading is skipped, so data that's
+// badly written, such as `2,5` or `<5`, mustn't pass for one. But a sensor may be named `101 (C)`,
+// so only the first cell has to begin with a word.
+fn are_headings(cells: [Text]) -> Bool {
+  [first, second, ..] = cells else return false
   lead = first.char_list().first_where(c => c.is_digit() or unicode.is_letter(c))
   if lead is some(c) and c.is_digit() { return false }
   first.trim().to_float() is none and second.trim().to_float() is none
 }
 
 fn next_row(edit rows: csv.Reader) -> Bool {
-  rows.next() catch e { fail Problem { line: e.line, reason: "{e.kind.message()}" } }
+  rows.next() catch e {
+    // A stray quote may not upset the reader until it meets another, many lines later.
+    if e.line > rows.line { fail runs_past(rows.line) }
+    fail Problem { line: e.line, reason: "{e.kind.message()}" }
+  }
+}
+
+fn runs_past(line: Size) -> Problem {
+  Problem { line, reason: "a quote runs past the end of this line" }
 }
