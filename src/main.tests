@@ -512,3 +512,21 @@ test "a heading may span lines, and a note may be a quoted ditto mark" {
   )
   expect run_with(rows, "") == 0 and has_drawn(["{samples} samples"]) and shows_wear(wear)
 }
+
+test "other separators may be in a column that isn't in use, or in a heading" {
+  rows = each(
+    "0,20,ok;on / 1,40,ok;on",
+    "0,20,ok\ton / 1,40,ok\ton",
+    `0,20,"ok;on" / 1,40,"ok;on"`,
+    "t,T,fan;pump;door;heater / 0,20,1;0;0;1 / 1,40,1;0;0;1",
+    "0;20;ok,on / 1;40;ok,on",
+    "Time, s;Temp, C / 0;20 / 1;40",
+  )
+  expect run_with(rows, "") == 0 and has_drawn(["2 samples"]) and shows_wear("0.200%")
+}
+
+test "decimal commas aren't taken for separators" {
+  (rows, line) =
+    each(("0;20,5 / 1;40,5", 1), ("0,5;20,5 / 1,5;40,5", 1), ("t;T / 0,5;20,5 / 1,5;40,5", 2))
+  expect run_with(rows, "") == 1 and Log.lines[0].starts_with("cycles: pack.csv: line {line}: ")
+}
