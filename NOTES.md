@@ -37,6 +37,7 @@
 - If the top line doesn't fit, the overview of the window shrinks, and then the sensor's name is cut short. If it wouldn't fit even with no name, the record's length is left out. The counts of missing and set-aside readings stay.
 - Keys still work while the terminal is too small to show what they do.
 - A number that doesn't fit ends in `…`. The line under the chart first leaves out the window's length.
+- If two separators make sense of as many of a file's first rows, the shape of those rows decides.
 - A time that's only digits is seconds, even if it looks like the date `20260301`.
 - Decimal commas are refused, where they can be told from separators. So is a life table in which a swing repeats, a life is under one cycle, or a larger swing has a longer life.
 - A word in a heading is a run of letters of any alphabet, so `N_f` has the word `N`, and `Spanne` doesn't. A refusal for a heading quotes one cell, even if both are at fault.

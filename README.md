@@ -9,7 +9,9 @@ A full-screen terminal program that breaks a long temperature record into nested
 The examples are made up. `--noise` is the smallest reversal that counts, which is 0.5 °C unless you say. The terminal has to be at least 72 by 18.
 
 ## The files
-Both are CSV, separated by commas, semicolons or tabs. A row of headings is optional. It can't change the order or the units below, but a file whose headings ask for others may be refused.
+Both are CSV, separated by commas, semicolons, tabs or bars (`|`). A file's separator is the one that gives most of its first 20 rows a time and a reading, or a swing and a life, so the headings and the other columns may hold any of them. A blank reading counts.
+
+A row of headings is optional. It can't change the order or the units below, but a file whose headings ask for others may be refused.
 
 - **The record** has a time and then a temperature in °C. Times are seconds, or ISO 8601 with dashes as in `2026-03-01 14:30:00`, and have to rise. If there are several sensors, `--column` picks one by its heading.
 - **The life table** has two or more rows of a swing in °C, from valley to peak, and the number of such cycles that a joint survives. Life is interpolated on log-log axes, and wear is added up by Miner's rule. A half cycle has half the wear.
@@ -24,6 +26,7 @@ These are refused, with the file, the line and the cell at fault, and exit code 
 ### Limits
 - Only the headings above are noticed. A file with no headings, or with ones such as `temp_F`, `degrees F`, `time (ms)`, `2Nf` or `Half cycles`, is taken to be in the usual order, in °C, in seconds and in whole cycles. A first column of row numbers goes unnoticed too, and is read as the times.
 - In either file, only a heading may span lines. Any other quoted cell that runs past the end of its line is refused, with the line on which it starts. A note of two lines can't be told from two ditto marks (`"`), which would hide the readings between them. Write a ditto mark as `""""`.
+- If no separator makes sense of any of the first 20 rows, as with decimal commas, the file is refused. The message may then quote a cell that was split in the wrong place.
 - A log that spans a clock change needs its times written with their zone, as in `2026-10-25T02:30+01:00`. Without it, the hour that repeats is refused, and the hour that's skipped looks like a gap.
 - A last line that's cut inside a number can't be detected: `45.6` cut to `4` is read as 4 °C.
 - Nor can a decimal comma in every row of a record that's separated by commas and has no headings. The row `0,20,5` is read as 20 °C and a second sensor.
@@ -162,7 +165,7 @@ The proofs cover what the program works out from the samples and the life table.
 - Which of two equally hot peaks, or equally cold valleys, a cycle gets, and that a flat one is at its first sample. That's compared with a slow model.
 - That the totals for each size of swing are those of ASTM E1049, and that the threshold acts like taking out the noise first. Both are compared with a separate model of that standard.
 - The log-log line between and beyond the table's rows, against a model, and that a larger swing never wears less. Adding up the wear, in all and for each bin.
-- That a file's numbers are read as they're written, a good file is accepted, and a bad one is refused with the right line. That includes the refusals for headings, for a cell that spans lines and for a thousands point, and that they show no wear.
+- That a file's separator is found, its numbers are read as they're written, a good file is accepted, and a bad one is refused with the right line. That includes the refusals for headings, for a cell that spans lines and for a thousands point, and that they show no wear.
 - That the total has a `~` just when more than a tenth of it is extrapolated, against a model and at exact ties.
 - That the options together set aside the right readings of a file, against a model.
 - Which stretch an `x` takes and when it's refused, that the results match a file with blanks, and that the printed line sets the same readings aside. Those are compared with a model too.

@@ -90,7 +90,7 @@ fn column_named(name: Str, line: Size, headings: [Text]) -> Size {
 fn Reader.read_sample(edit self, line: Size, cells: [Text], rules: Rules) {
   time = @read_time(line, cells[0].trim())
   reading = cells[@column].trim()
-  if reading.is_empty() or reading.equals_no_case_ascii("nan") {
+  if sheet.is_missing(reading) {
     @missing += 1
     return
   }

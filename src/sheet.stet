@@ -1,6 +1,7 @@
 // Reads the rows of a CSV file, and describes what's wrong with one.
 import csv
 import unicode
+import ./clock
 
 // `line` is none for a problem with the file as a whole.
 pub data Problem { line: Size? = none, reason: Text }
@@ -26,7 +27,7 @@ pub type RowKind = headings | values
 // Calls `handle` with the line number, the kind and the cells of each row. The cells aren't
 // trimmed. If the caller wants a `column` by its heading, the first row is taken for the headings.
 pub fn each_row(text: Str, column: Str?, handle: fn(Size, RowKind, [Text]) fails Problem) {
-  var rows = csv.reader(text, csv.guess_separator(text)), width: Size? = none
+  var rows = csv.reader(text, find_separator(text, column)), width: Size? = none
   while next_row(edit rows) {
     is_heading = width is none and (column is not none or are_headings(rows.row))
 
@@ -43,6 +44,36 @@ pub fn each_row(text: Str, column: Str?, handle: fn(Size, RowKind, [Text]) fails
     handle(rows.line, if is_heading { :headings } else { :values }, rows.row)
   }
 }
+
+// Returns the separator that makes sense of most of the first rows. If none makes sense of any, the
+// file will be refused, and the library's guess is the likeliest to quote the cell at fault.
+fn find_separator(text: Str, column: Str?) -> csv.Separator {
+  choices: [csv.Separator; 5] = [csv.guess_separator(text), ',', ';', '\t', '|']
+  choices.max_by(separator => good_rows(text, separator, column)) else panic("there are five")
+}
+
+const rows_to_try = 20
+
+fn good_rows(text: Str, separator: csv.Separator, column: Str?) -> Size {
+  var reader = csv.reader(text, separator), rows = List<List<Text>>()
+  while rows.size < rows_to_try and (reader.next() catch _ { false }) { rows.push(reader.row) }
+  top = rows.first() else return 0
+  var at = 1
+  if column is some(name) {
+    at += top[1..].find_where(cell => cell.trim() == name) else return 0
+  }
+
+  rows.count(row => row.size == top.size and is_good(row, at))
+}
+
+// The row begins with a time, or a swing, which is written as seconds are. Its cell at `at` is a
+// reading or a life.
+fn is_good(row: [Text], at: Size) -> Bool {
+  cell = row.get(at)?.trim() else return false
+  clock.parse(row[0].trim()) is not none and (is_missing(cell) or cell.to_float() is not none)
+}
+
+pub fn is_missing(cell: Str) -> Bool { cell.is_empty() or cell.equals_no_case_ascii("nan") }
 
 // Tells headings from data, given the first row of a file. A heading is skipped, so data that's
 // badly written, such as `2,5` or `<5`, mustn't pass for one. But a sensor may be named `101 (C)`,

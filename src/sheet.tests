@@ -181,6 +181,12 @@ test "a life table is read whatever its headings hold" (swing: Note, cycles: Not
     == life_outcome("10,500\n20,40")
 }
 
+test "a separator has to give a row as many cells as the first" {
+  rows = ["0,5\t,\t20", "1,5\t,\t40", "2,5\t,\toops"].map(row => "2026-03-01 10:00:0{row}")
+  text = "t\tnote,\tT\n{rows.join("\n")}"
+  expect recording.parse(text, "T") fails Problem { line: some(4), .. }
+}
+
 test "cells may be padded with tabs" {
   text = each("t,T\n0,\t20\n1,\t40", "t;T\n0\t;20\n1\t;40", "0,20\t\n1,40\t")
   expect record_outcome(text) == "[20.000000, 40.000000] and 0 missing"
