@@ -506,3 +506,21 @@ test "they do nothing with no chosen width, or no cycles" {
   app = each(explore(nested), with_bins(explore(nested, 100), 5))
   expect lines_after(app, each(`{`, `}`)) == lines_after(app)
 }
+
+fn example_with(reading: Str) -> Explorer {
+  csv = sheet.decode(example_record).replace("2026-01-10 12:00,11.04", "2026-01-10 12:00,{reading}")
+  Explorer.new(recording.parse(csv), life.parse(sheet.decode(example_table)), 0.5)
+}
+
+// Returns the list's rows as they're spaced, with the histogram beside them.
+fn list_after(take app: Explorer, keys: Str = "") -> List<Text> {
+  press(edit app, keys).text().lines()[14..21].map(line => Text(line))
+}
+
+test "start times are whole again once a spike is set aside, and u puts the list back" {
+  lines = lines_after(example_with("850"), "1]x")
+  expect lines[1].starts_with("Wear 0.807%")
+  expect lines[15].starts_with("1 79.38° ▼ half 0.102% 2026-01-06 11:30:00")
+  expect list_after(example_with("850"), "1]x") == list_after(example_with(""))
+  expect list_after(example_with("850"), "1]xu") == list_after(example_with("850"))
+}
