@@ -524,3 +524,28 @@ test "start times are whole again once a spike is set aside, and u puts the list
   expect list_after(example_with("850"), "1]x") == list_after(example_with(""))
   expect list_after(example_with("850"), "1]xu") == list_after(example_with("850"))
 }
+
+const list_keys = [
+  "1]x",
+  "]x",
+  "u",
+  ">",
+  "<<<<<<<",
+  "9",
+  down,
+  up,
+  screens.page_down,
+  screens.page_up,
+  screens.end,
+]
+
+type Choices = List<u8> where it.size <= 6
+
+test "the list depends on what it shows, and not on what it showed before" (choices: Choices) {
+  var app = example_with("850")
+  keys = choices.map(choice => list_keys[choice % list_keys.size]).join("")
+  last = each(screens.home, screens.end)
+  lines = press(edit app, keys + last).text().lines()[14..21].map(line => Text(line))
+  fresh = Explorer.new(app.record.value, app.joint.value, app.survey.threshold)
+  expect lines == list_after(fresh, last)
+}
