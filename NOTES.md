@@ -36,6 +36,7 @@
 - A time that repeats or goes back is refused, even in a row with no reading, or where each sensor has its own row. So is a file that mixes seconds, dates with a zone and dates without one. Dates with a zone are shown in UTC, and seconds as days and hours since 0.
 - If the top line doesn't fit, the overview of the window shrinks, and then the sensor's name is cut short. If it wouldn't fit even with no name, the record's length is left out. The counts of missing and set-aside readings stay.
 - Keys still work while the terminal is too small to show what they do.
+- The list's columns are as wide as the rows in view need, whatever it showed before. The start times take the rest.
 - A number that doesn't fit ends in `…`. The line under the chart first leaves out the window's length.
 - If two separators make sense of as many of a file's first rows, the shape of those rows decides.
 - A time that's only digits is seconds, even if it looks like the date `20260301`.

@@ -21,9 +21,10 @@ pub fn show(edit app: Explorer) {
     return ui.text("No swing reaches the noise threshold.", style: palette.muted, width: :fill)
   }
 
+  (first, end) = ui.visible_items("cycles")
   columns = Column.all.map(column => ui.TableColumn {
     title: column.title,
-    width: if column is :starts { :fill } else { :fit },
+    width: if column is :starts { :fill } else { :fixed(widest(app, column, first, end)) },
     align: column.align,
   })
 
@@ -37,25 +38,39 @@ pub fn show(edit app: Explorer) {
   app.select(position)
 }
 
-fn show_cell(app: Explorer, row: Size, column: Column) {
+// A column fits the rows that are in view. The widget's own `:fit` would leave room for every cell
+// that it had ever shown, at the cost of the start times.
+fn widest(app: Explorer, column: Column, first: Size, end: Size) -> Size {
+  var width = tui.display_width(column.title)
+  for row in first..min(end, app.survey.listed.size) {
+    width = max(width, tui.display_width(cell_text(app, row, column)))
+  }
+
+  width
+}
+
+fn cell_text(app: Explorer, row: Size, column: Column) -> Text {
   item = app.survey.listed[row]
   cycle = item.cycle
   is_heating = app.record.rises(cycle.start, cycle.end)
-  text = match column {
+  match column {
     :rank => "{row + 1}"
     :swing => labels.swing(cycle.swing)
     :kind => "{if is_heating { "▲" } else { "▼" }} {if cycle.is_full() { "full" } else { "half" }}"
     :wear => "{if app.joint.covers(cycle.swing) { "" } else { "~" }}{labels.percent(item.wear)}"
     :starts => labels.moment(app.record.clock, app.record.times[cycle.start])
   }
+}
 
+fn show_cell(app: Explorer, row: Size, column: Column) {
+  cycle = app.survey.listed[row].cycle
   style = if column is :kind and row != app.selected {
-    palette.direction(is_heating)
+    palette.direction(app.record.rises(cycle.start, cycle.end))
   } else {
     palette.plain
   }
 
-  ui.label(text, style: style, align: column.align)
+  ui.label(cell_text(app, row, column), style: style, align: column.align)
 }
 
 // Always takes two rows, so that the chart doesn't move when the list is empty.

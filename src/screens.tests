@@ -19,6 +19,10 @@ pub const page_down = "\x1b[6~"
 pub fn press(edit app: Explorer, keys: Str, size: (Int, Int) = (80, 24)) -> Frame {
   var session = ui.Session.new(size)
   session.send_keys(keys)
+  render(edit session, edit app)
+}
+
+pub fn render(edit session: ui.Session, edit app: Explorer) -> Frame {
   session.render((edit provider) => with ui.View = edit provider { view.show(edit app) })
 }
 

@@ -532,6 +532,7 @@ const list_keys = [
   ">",
   "<<<<<<<",
   "9",
+  "n",
   down,
   up,
   screens.page_down,
@@ -548,4 +549,16 @@ test "the list depends on what it shows, and not on what it showed before" (choi
   lines = press(edit app, keys + last).text().lines()[14..21].map(line => Text(line))
   fresh = Explorer.new(app.record.value, app.joint.value, app.survey.threshold)
   expect lines == list_after(fresh, last)
+}
+
+test "its columns fit the rows in view as soon as a key or a resize changes those" (
+  choices: Choices,
+) {
+  var app = example_with("850"), session = ui.Session.new((100, 24))
+  for choice in choices {
+    session.send_keys(list_keys[choice % list_keys.size])
+    if choice >= 200 { session.resize((100, choice - 180)) }
+    screen = screens.render(edit session, edit app).text()
+    expect not screen.contains("…") and screen == screens.render(edit session, edit app).text()
+  }
 }
