@@ -3,6 +3,7 @@ import sockets { FakeSignals }
 import system { FakeDisk, FakeEnv, FakeLog, FakeStdin, FakeStdout }
 import unix { FakeTerminal }
 import extra/tui
+import ./screens
 
 fn disk_with_inputs() -> FakeDisk {
   var disk = FakeDisk.new()
@@ -529,4 +530,39 @@ test "decimal commas aren't taken for separators" {
   (rows, line) =
     each(("0;20,5 / 1;40,5", 1), ("0,5;20,5 / 1,5;40,5", 1), ("t;T / 0,5;20,5 / 1,5;40,5", 2))
   expect run_with(rows, "") == 1 and Log.lines[0].starts_with("cycles: pack.csv: line {line}: ")
+}
+
+const escape = "\x1b"
+
+const moves = [
+  screens.up,
+  screens.down,
+  screens.left,
+  screens.right,
+  screens.page_up,
+  screens.page_down,
+  screens.home,
+  screens.end,
+  escape,
+]
+
+type Presses = List<u8> where it.size <= 10
+
+// Returns the screen after these keys, on a record whose list is longer than the screen.
+fn screen_after(keys: [Text], pause: Duration) -> List<List<tui.Run>> {
+  rows = List.filled_by(40, second => "{second},{second * second * 7 % 31 * 4}").join(" / ")
+  for at, key in keys { Stdin.after(100ms + pause * at, key) }
+  expect run_with(rows, "--bin 10", "\x03") == 130
+  last_screen().runs()
+}
+
+test "keys that come quickly leave the same screen as slow ones" (presses: Presses) {
+  all_keys = moves.map(key => Text(key)) + `np+-0io,.{}]<>xum9?`.char_list().map(key => "{key}")
+  keys = presses.map(choice => all_keys[choice % all_keys.size])
+  expect screen_after([keys.join("")], 0ms) == screen_after(keys, 80ms)
+}
+
+test "so does a key that comes straight after the Esc that closes the help" {
+  keys: List<Text> = ["?", escape, each("n", screens.down)]
+  expect screen_after([keys.join("")], 0ms) == screen_after(keys, 80ms)
 }

@@ -45,16 +45,19 @@ pub fn Driver.expect_after(edit self, keys: Str, text: Str) {
   }
 }
 
-// Returns what the program leaves on the terminal.
-pub fn Driver.quit(edit self) -> Text {
+// Types keys that end the program, and returns what it leaves on the terminal.
+pub fn Driver.quit(edit self, keys: Str = "q", exit_code: Int = 0) -> Text {
   terminal = Exec.stream(@child, :input) else panic("it has no terminal")
-  terminal.add("q".bytes)
+  terminal.add(keys.bytes)
 
   // Read to the end, since it can't end while the terminal's buffer is full.
   while tasks.limit_waits(patience, () => terminal.next()) is some(output) {
     _ = @screen.push(output)
   }
 
-  if not exec.wait_for_end(@child) is :exited(0) { panic("it didn't end cleanly") }
+  if not (exec.wait_for_end(@child) is :exited(code) and code == exit_code) {
+    panic("it didn't end cleanly")
+  }
+
   @screen.frame(0).text().trim()
 }
