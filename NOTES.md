@@ -17,6 +17,7 @@
 14. With the same `--bin`, a swing of a given size belongs to the same bin in every record.
 15. `--bin` never changes the cycles, their order or the wear.
 16. No line of a file that's accepted is hidden inside a cell of a row of readings.
+17. Keys that come quickly leave the same screen as the same keys pressed slowly.
 
 ## Other rules
 - Cycles are counted by the four-point method. So a repeated largest swing is one full cycle, where ASTM E1049 reports two halves.
@@ -35,6 +36,7 @@
 - A last line with no line break is read like any other, so one that's cut from `45.6` to `4` is 4°.
 - A time that repeats or goes back is refused, even in a row with no reading, or where each sensor has its own row. So is a file that mixes seconds, dates with a zone and dates without one. Dates with a zone are shown in UTC, and seconds as days and hours since 0.
 - If the top line doesn't fit, the overview of the window shrinks, and then the sensor's name is cut short. If it wouldn't fit even with no name, the record's length is left out. The counts of missing and set-aside readings stay.
+- Alt and a character act as Esc and then that character, since a terminal sends the same for both.
 - Keys still work while the terminal is too small to show what they do.
 - The list's columns are as wide as the rows in view need, whatever it showed before. The start times take the rest.
 - A number that doesn't fit ends in `…`. The line under the chart first leaves out the window's length.

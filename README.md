@@ -112,6 +112,8 @@ Under the trace, each bar is a cycle from its valley ▼ to its peak ▲ or back
 | `u` | Undo the latest `x` |
 | `?` `q` | Help, and quit |
 
+Keys that come quickly do just what they'd do slowly. The exception is `[`, `]`, `_` or a capital that arrives together with an Esc before it, since a terminal begins its own codes that way.
+
 Six months at one sample a second (15.5 million rows) loaded in 5 seconds and 1.2 GB, and a key then took under 0.1 s. With a threshold of 0, which lists millions of noise cycles, a key took up to 0.6 s.
 
 With four million noisy rows, an `x` or a `u` took 0.4 to 0.5 s. Memory peaked at 370 MB after one, and at 460 MB after a hundred. If every one of the rows is a peak or a valley above the threshold, the first took up to 1.2 s, and later ones up to 0.9 s.

@@ -72,8 +72,10 @@ fn load<T: Owned>(file: cli.File, parse: fn(Str) -> T fails sheet.Problem | siev
 // Takes over the terminal, runs the view until it ends, and then puts the terminal back. Last, it
 // prints the options that repeat what the user set aside.
 fn run_on_screen(edit app: Explorer) -> ui.Ending {
+  // An Esc and a quick second key are two presses, and not Alt.
+  options = ui.Options { uses_alt: false }
   (ending, received) = terminal.full_screen(time_to_stop, screen => with ScreenIo = screen.io() {
-    ui.run(edit app, (edit draft, edit provider) => with ui.View = edit provider {
+    ui.run(edit app, options, (edit draft, edit provider) => with ui.View = edit provider {
       view.show(edit draft)
     })
   }) catch e {

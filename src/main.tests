@@ -559,6 +559,9 @@ fn screen_after(keys: [Text], pause: Duration) -> List<List<tui.Run>> {
 test "keys that come quickly leave the same screen as slow ones" (presses: Presses) {
   all_keys = moves.map(key => Text(key)) + `np+-0io,.{}]<>xum9?`.char_list().map(key => "{key}")
   keys = presses.map(choice => all_keys[choice % all_keys.size])
+
+  // These bytes begin a terminal's reply, so they can't be told from one.
+  if keys.join("").contains("{escape}]") { return }
   expect screen_after([keys.join("")], 0ms) == screen_after(keys, 80ms)
 }
 
