@@ -23,15 +23,13 @@ pub fn Plot.new(record: Recording, window: Window, columns: Size, rows: Size) ->
   Plot { low: low - margin, high: high + margin, rows, extents }
 }
 
-// Looks at every sample in the slice, so that a spike shows however far out the zoom is.
+// Covers every sample in the slice, so that a spike shows however far out the zoom is.
 fn extent(record: Recording, window: Window, slice: Size, count: Size) -> Extent {
   (from, to) = (window.slice_start(slice, count), window.slice_start(slice + 1, count))
   edges = (record.temperature_at(from), record.temperature_at(to))
-  var found = Extent { low: min(edges.0, edges.1), high: max(edges.0, edges.1) }
-  inside = record.temperatures[record.sample_from(from)..record.sample_from(to)]
-  if inside.min() is some(low) { found.low = min(found.low, F64(low)) }
-  if inside.max() is some(high) { found.high = max(found.high, F64(high)) }
-  found
+  line = Extent { low: min(edges.0, edges.1), high: max(edges.0, edges.1) }
+  (low, high) = record.extremes_between(from, to) else return line
+  Extent { low: min(line.low, F64(low)), high: max(line.high, F64(high)) }
 }
 
 // Dots are counted from the top.

@@ -33,3 +33,14 @@ test "one cold sample in a thousand still shows, and sets the scale" {
   expect Plot.new(app.record.value, app.window, 4, 3).low == -30.0
   expect not picture(values, 4, 3)[2].is_blank()
 }
+
+test "a spike among thousands sets the scale until it's set aside, and again once it's back" {
+  var values = List.filled_by(3000, minute => minute % 2)
+  values[700] = 90
+  var app = explore(values)
+  app.window.jump_to(app.record.times[700])
+  app.set_aside()
+  expect Plot.new(app.record.value, app.window, 1, 3).high == 1.0
+  app.undo()
+  expect Plot.new(app.record.value, app.window, 1, 3).high == 90.0
+}

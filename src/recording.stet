@@ -1,6 +1,7 @@
 // A record of one sensor's temperatures, and how it's read from CSV.
 import ./clock { Time }
 import ./degrees { Temperature }
+import ./extremes { Extremes }
 import ./heading
 import ./sheet { Problem }
 import ./sieve { Rules }
@@ -16,6 +17,7 @@ pub type Recording {
   pub readonly missing: Size,
   // The times of the readings that are set aside, in order.
   pub readonly aside: List<Time>,
+  extremes: Extremes,
 } where times.size == temperatures.size and times.size >= 2 and times[0] < times[times.size - 1]
   // Finding a sample by its time depends on this.
   claim are_rising(@times)
@@ -42,7 +44,8 @@ pub fn parse(text: Str, sensor: Str? = none, rules: Rules = Rules {}) -> Recordi
   Reader { sensor: name, clock: some(kind), times, temperatures, missing, aside, .. } =
     take reader else fail too_short(0)
   if times.size < 2 { fail too_short(aside.size) }
-  Recording { sensor: name, clock: kind, times, temperatures, missing, aside }
+  extremes = Extremes.new(temperatures)
+  Recording { sensor: name, clock: kind, times, temperatures, missing, aside, extremes }
 }
 
 fn too_short(set_aside: Size) -> Problem {
@@ -153,7 +156,16 @@ pub fn Recording.without(self, stretches: [Stretch]) -> Recording? {
   (times, temperatures) =
     sift(@times, @temperatures, stretch.find_covered(@times, stretches), edit aside)
   if times.size < 2 { return none }
-  Recording { sensor: @sensor, clock: @clock, times, temperatures, missing: @missing, aside }
+  extremes = Extremes.new(temperatures)
+  Recording {
+    sensor: @sensor,
+    clock: @clock,
+    times,
+    temperatures,
+    missing: @missing,
+    aside,
+    extremes,
+  }
 }
 
 // The positions before `end` that aren't bad.
@@ -207,6 +219,12 @@ pub fn Recording.temperature_at(self, time: Time) -> F64 {
   if @times[after] == time { return F64(@temperatures[after]) }
   share = F64(time - @times[after - 1]) / F64(@times[after] - @times[after - 1])
   F64(@temperatures[after - 1]) + share * F64(@temperatures[after] - @temperatures[after - 1])
+}
+
+// Returns the lowest and the highest of the samples from one time until just before another, if
+// there are any.
+pub fn Recording.extremes_between(self, from: Time, to: Time) -> (Temperature, Temperature)? {
+  @extremes.of(@temperatures, @sample_from(from), @sample_from(to))
 }
 
 // Returns the sample that's nearest to a time in the record.
