@@ -142,7 +142,11 @@ pub fn Explorer.visit(edit self, position: Int) {
 const visible_fraction = 32
 
 pub fn Explorer.stands_out(self, cycle: Cycle) -> Bool {
-  @record.times[cycle.last()] - @record.times[cycle.start] >= @window.width / visible_fraction
+  @is_long_enough(cycle.start, cycle.last())
+}
+
+pub fn Explorer.is_long_enough(self, first: Size, last: Size) -> Bool {
+  @record.times[last] - @record.times[first] >= @window.width / visible_fraction
 }
 
 pub type End = start | end

@@ -14,10 +14,23 @@ pub fn lay_out(app: Explorer, lane_count: Size) -> Layout {
   first = app.record.sample_from(app.window.start())
   past = app.record.times.partition_point(time => time <= app.window.end())
   var candidates = List<Candidate>(), in_view = 0
-  for position, item in app.survey.listed {
-    if first <= item.cycle.start < past or first <= item.cycle.end < past {
-      in_view += 1
-      if app.stands_out(item.cycle) { candidates.push(Candidate { position, cycle: item.cycle }) }
+  for batch in app.survey.batches {
+    if batch.last < first or batch.first >= past { continue }
+
+    // Most batches are all in view and all too brief to draw, so they only need counting.
+    if first <= batch.first
+        and batch.last < past
+        and not app.is_long_enough(batch.first, batch.last) {
+      in_view += batch.positions.size
+      continue
+    }
+
+    for position in batch.positions {
+      cycle = app.survey.listed[position].cycle
+      if first <= cycle.start < past or first <= cycle.end < past {
+        in_view += 1
+        if app.stands_out(cycle) { candidates.push(Candidate { position, cycle }) }
+      }
     }
   }
 

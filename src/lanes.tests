@@ -1,3 +1,4 @@
+import random
 import ./samples { explore, nested }
 
 type Level = Int where 0 <= it <= 30
@@ -69,5 +70,32 @@ test "a bar is below each listed cycle that spans it, and going out visits the b
     moved.visit_outer()
     expect moved.selection()?.cycle
       == (around.min_by(outer => outer.last() - outer.start) else inner)
+  }
+}
+
+// Noise on a slow wave, which is long enough for a batch to be too brief to draw.
+fn noisy(seed: u64) -> Explorer {
+  var noise = random.new(seed)
+  explore(List.filled_by(50_000, minute => (minute % 9000 - 4500).abs() / 50 + noise.below(9)), 3)
+}
+
+test "at any zoom, the batches give the cycles that reading the whole list does" {
+  var app = noisy(each(1, 2))
+  for minute in [0, 1023, 1024, 20_000, 25_600, 49_999] {
+    app.window.show_all()
+    app.window.jump_to(app.record.times[minute])
+    for _ in 0..12 {
+      in_view = List.filled_by(app.survey.listed.size, at => at).filter(at => {
+        cycle = app.survey.listed[at].cycle
+        app.window.shows(app.record.times[cycle.start])
+          or app.window.shows(app.record.times[cycle.end])
+      })
+
+      layout = lay_out(app, 1000)
+      expect layout.bars.size + layout.hidden == in_view.size
+      expect layout.bars.map(bar => bar.position).sorted()
+        == in_view.filter(at => app.stands_out(app.survey.listed[at].cycle))
+      app.window.zoom_in()
+    }
   }
 }

@@ -2,6 +2,7 @@
 import ./degrees { Swing, Temperature }
 import ./life { LifeTable, Wear }
 import ./rainflow { Cycle }
+import ./timeline { Batch }
 
 // `wear` is the share of a joint's life that the cycle uses up.
 pub data Rated { cycle: Cycle, wear: Wear }
@@ -57,6 +58,8 @@ pub type Survey {
   pub readonly wear: F64,
   // The part of `wear` that comes from swings outside the life table.
   pub readonly extrapolated: F64,
+  // A frame has no time to read millions of cycles, so it goes by these.
+  pub readonly batches: List<Batch>,
 }
   // Noise isn't listed, and the totals come from nothing but the list.
   claim every item in @listed { item.cycle.swing >= @threshold }
@@ -73,6 +76,7 @@ pub fn Survey.new(ranked: [Rated], joint: LifeTable, threshold: Swing) -> Survey
     full_cycles: listed.count(item => item.cycle.is_full()),
     wear: total_wear(listed),
     extrapolated: listed.sum(item => if joint.covers(item.cycle.swing) { 0.0 } else { item.wear }),
+    batches: timeline.batches_of(listed),
     listed,
   }
 }
