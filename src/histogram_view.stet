@@ -1,10 +1,11 @@
 // Draws the histogram, with a row for each bin that's in view.
 import extra/tui { Frame }
 import ./degrees
-import ./histogram { Bin, Histogram, RowCount, Width }
+import ./histogram { Histogram, RowCount, Width }
 import ./labels
 import ./palette
 import ./survey { Rated, Survey }
+import ./tally { Bin }
 
 const headings = ["Swing °C", "Full", "Half", "Wear"]
 const eighths = ["", "▏", "▎", "▍", "▌", "▋", "▊", "▉"]
@@ -15,8 +16,8 @@ data Row { range: Text, counts: Bin, number: Size? = none }
 // Every listed cycle is counted in one of the rows, however many bins a chosen width makes.
 pub fn draw(edit frame: Frame, found: Survey, selection: Rated?, width: Width? = none) {
   max_rows = RowCount.of(frame.rows - 1) else return
-  counts = histogram.of(found.listed, max_rows, width, selection?.cycle.swing else 0)
-  tallest = counts.tallest(found.listed) else return
+  counts = histogram.of(found, max_rows, width, selection?.cycle.swing else 0)
+  tallest = counts.tallest(found) else return
   selected = selection.map(item => histogram.bin_of(item.cycle.swing, counts.width))
 
   rows = rows_of(counts)

@@ -2,6 +2,7 @@
 import ./degrees { Swing, Temperature }
 import ./life { LifeTable, Wear }
 import ./rainflow { Cycle }
+import ./tally { Tally }
 import ./timeline { Batch }
 
 // `wear` is the share of a joint's life that the cycle uses up.
@@ -60,11 +61,13 @@ pub type Survey {
   pub readonly extrapolated: F64,
   // A frame has no time to read millions of cycles, so it goes by these.
   pub readonly batches: List<Batch>,
+  pub readonly sizes: Tally,
 }
   // Noise isn't listed, and the totals come from nothing but the list.
   claim every item in @listed { item.cycle.swing >= @threshold }
   claim identical(@wear, total_wear(@listed))
   claim @full_cycles == @listed.count(item => item.cycle.is_full())
+  claim tally.is_tally_of(@sizes, @listed)
 
 pub fn Survey.new(ranked: [Rated], joint: LifeTable, threshold: Swing) -> Survey {
   claim result.threshold == threshold
@@ -77,6 +80,7 @@ pub fn Survey.new(ranked: [Rated], joint: LifeTable, threshold: Swing) -> Survey
     wear: total_wear(listed),
     extrapolated: listed.sum(item => if joint.covers(item.cycle.swing) { 0.0 } else { item.wear }),
     batches: timeline.batches_of(listed),
+    sizes: tally.of(listed),
     listed,
   }
 }
