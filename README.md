@@ -114,11 +114,17 @@ Under the trace, each bar is a cycle from its valley ▼ to its peak ▲ or back
 
 Keys that come quickly do just what they'd do slowly. The exception is `[`, `]`, `_` or a capital that arrives together with an Esc before it, since a terminal begins its own codes that way.
 
-Six months at one sample a second (15.5 million rows) loaded in 5 seconds and 1.2 GB, and a key then took under 0.1 s. With a threshold of 0, which lists millions of noise cycles, a key took up to 0.6 s.
+Six months of noisy readings at one a second (15.5 million rows and 3.5 million listed cycles) loaded in 3 seconds, and memory peaked at 1.8 GB. On that record most keys took under 2 ms, even with `--bin 0.01` and a threshold of 0, so you can hold them down. These go through the whole list or the whole record, so they can still pile up, and `q` or Ctrl-C waits its turn behind them:
+
+| Key | Each press took up to |
+|-|-|
+| `i` `o` `,` `.` `{` `}` | 0.15 s |
+| `<` `>` | 0.6 s |
+| `x` `u` | 2.1 s |
+
+Any key can pile up on a far odder record, with hundreds of thousands of cycles nested one inside the next, or with swings of that many different hundredths of a degree. With half a million nested cycles, a key took up to 0.2 s.
 
 With four million noisy rows, an `x` or a `u` took 0.4 to 0.5 s. Memory peaked at 370 MB after one, and at 460 MB after a hundred. If every one of the rows is a peak or a valley above the threshold, the first took up to 1.2 s, and later ones up to 0.9 s.
-
-With five million listed cycles, `--bin 0.01` added about 0.07 s to a key. With two million that were nearly all in different bins, it added 0.5 s.
 
 ## What's proved
 The proofs cover what the program works out from the samples and the life table. Reading the files and options, which key does what, and getting the results onto the screen are only tested. It isn't proved that the program never crashes.
@@ -174,4 +180,5 @@ The proofs cover what the program works out from the samples and the life table.
 - Which widths `--bin` accepts, that the histogram is given that width and the selected cycle, and which other bins are in view.
 - How far a key pans or zooms, and which cycle `i`, `o`, `,`, `.`, `{` or `}` selects.
 - Everything about drawing, including the chart's marks and scales, the histogram's printed numbers and the lanes of the bars, and which key does what.
-- The built program on a pseudo-terminal, with 90 days of samples whose cycles are known, with bad readings among four million, and with a hundred million bins.
+- That keys which come quickly leave the same screen as slow ones, and that the list's columns don't depend on what it showed before.
+- The built program on a pseudo-terminal, with 90 days of samples whose cycles are known, with bad readings among four million, with a hundred million bins, and with keys held down on six months of noise.
