@@ -9,7 +9,7 @@ A full-screen terminal program that breaks a long temperature record into nested
 The examples are made up. `--noise` is the smallest reversal that counts, which is 0.5 °C unless you say. The terminal has to be at least 72 by 18.
 
 ## The files
-Both are CSV, separated by commas, semicolons, tabs or bars (`|`). A file's separator is the one that gives most of its first 20 rows a time and a reading, or a swing and a life, so the headings and the other columns may hold any of them. A blank reading counts.
+Both are CSV, separated by commas, semicolons, tabs or bars (`|`). A file's separator is the one with which the most of its first 20 rows have a time and a reading (which may be blank), or a swing and a life. So the headings and the other columns may hold any of the others.
 
 A row of headings is optional. It can't change the order or the units below, but a file whose headings ask for others may be refused.
 
@@ -25,7 +25,7 @@ These are refused, with the file, the line and the cell at fault, and exit code 
 
 ### Limits
 - Only the headings above are noticed. A file with no headings, or with ones such as `temp_F`, `degrees F`, `time (ms)`, `2Nf` or `Half cycles`, is taken to be in the usual order, in °C, in seconds and in whole cycles. A first column of row numbers goes unnoticed too, and is read as the times.
-- In either file, only a heading may span lines. Any other quoted cell that runs past the end of its line is refused, with the line on which it starts. A note of two lines can't be told from two ditto marks (`"`), which would hide the readings between them. Write a ditto mark as `""""`.
+- In either file, only a heading may span lines. Any other quoted cell that runs past the end of its line is refused, with the line on which it starts. A note of two lines can't be told from two ditto marks (`"`), which would hide the readings between them. Write a ditto mark as `""""`. A stray quote that opens in a heading still takes the lines up to the next quote for part of that heading.
 - If no separator makes sense of any of the first 20 rows, as with decimal commas, the file is refused. The message may then quote a cell that was split in the wrong place.
 - A log that spans a clock change needs its times written with their zone, as in `2026-10-25T02:30+01:00`. Without it, the hour that repeats is refused, and the hour that's skipped looks like a gap.
 - A last line that's cut inside a number can't be detected: `45.6` cut to `4` is read as 4 °C.
