@@ -1,13 +1,14 @@
 import ./degrees { Swing }
 import ./life
 import ./rainflow { Cycle }
+import ./samples
 
 fn rated(swing: Swing, is_full: Bool) -> Rated {
   closes_at: Size? = if is_full { 2 } else { none }
   Rated { cycle: Cycle { start: 0, end: 1, closes_at, swing }, wear: 0.125 }
 }
 
-fn listing(cycles: [Rated]) -> Survey { Survey.new(cycles, life.parse("10,1000\n20,250"), 0) }
+fn listing(cycles: [Rated]) -> Survey { Survey.new(cycles, life.parse(samples.table_10_to_20), 0) }
 
 test "a swing on a boundary is in the bin above it" {
   found =

@@ -3,12 +3,13 @@ import sockets { FakeSignals }
 import system { FakeDisk, FakeEnv, FakeLog, FakeStdin, FakeStdout }
 import unix { FakeTerminal }
 import extra/tui
-import ./screens
+import /test/key_codes { escape }
+import ./samples { example_record, example_table, faulty_example, spiked }
 
 fn disk_with_inputs() -> FakeDisk {
   var disk = FakeDisk.new()
   disk.files["pack.csv"] = copy "t,cell\n0,20\n60,60\n120,40\n180,50\n240,10\n".bytes
-  disk.files["life.csv"] = copy "10,10000\n100,100\n".bytes
+  disk.files["life.csv"] = copy samples.table_10_to_100.bytes
   disk
 }
 
@@ -102,7 +103,7 @@ test "a negative threshold is refused" {
 }
 
 const usual_record = "0,20\n1,40\n"
-const usual_table = "10,1000\n20,250\n"
+const usual_table = samples.table_10_to_20
 
 // Runs the program on these files, and quits if it starts. Returns the exit code.
 fn run_on(record: [u8], joint: [u8]) -> u8 {
@@ -196,7 +197,7 @@ test "other numbers may have three places" {
 fn run_with(rows: Str, options: Str, keys: Str = "q") -> u8 {
   run_as_written()
   Fs.files["pack.csv"] = copy rows.replace(" / ", "\n").bytes
-  Fs.files["life.csv"] = copy "1,100000\n100,10\n".bytes
+  Fs.files["life.csv"] = copy samples.table_1_to_100.bytes
   Env.arguments = "pack.csv life.csv {options}".words().map(word => Text(word))
   Stdout.out.clear()
   Stdin.after(1s, keys)
@@ -281,8 +282,6 @@ fn printed() -> Text {
   after.utf8_lossy()
 }
 
-const spiked = "0,20 / 1,40 / 2,90 / 3,30 / 4,50"
-
 test "q or Ctrl-C prints an option for each x that's in force, and leaves the files alone" {
   (keys, line) = each(
     ("]x]x", "--skip=2/2 --skip=4/4\n"),
@@ -294,7 +293,7 @@ test "q or Ctrl-C prints an option for each x that's in force, and leaves the fi
   )
   (quit, code) = each<(Str, u8)>(("q", 0), ("\x03", 130), ("?\x03", 130))
   expect run_with(spiked, "", keys + quit) == code and printed() == line
-  expect Fs.files.size == 2 and Fs.files.get("pack.csv") == spiked.replace(" / ", "\n").bytes
+  expect Fs.files.size == 2 and Fs.files.get("pack.csv") == spiked.bytes
 }
 
 test "an option isn't undone, or printed again" {
@@ -316,13 +315,6 @@ test "the line that's printed sets the same reading aside, in each kind of time"
   )
   expect run_with(rows, "", "]xq") == 0
   expect run_with(rows, printed()) == 0 and has_drawn(["· 1 set aside"]) and shows_wear("0.200%")
-}
-
-const example_record: [u8] = embed "../examples/pack.csv"
-const example_table: [u8] = embed "../examples/life.csv"
-
-fn faulty_example() -> List<u8> {
-  example_record.replace("2026-01-10 12:00,11.04", "2026-01-10 12:00,850")
 }
 
 test "one bad reading swamps the example's wear" {
@@ -532,17 +524,15 @@ test "decimal commas aren't taken for separators" {
   expect run_with(rows, "") == 1 and Log.lines[0].starts_with("cycles: pack.csv: line {line}: ")
 }
 
-const escape = "\x1b"
-
 const moves = [
-  screens.up,
-  screens.down,
-  screens.left,
-  screens.right,
-  screens.page_up,
-  screens.page_down,
-  screens.home,
-  screens.end,
+  key_codes.up,
+  key_codes.down,
+  key_codes.left,
+  key_codes.right,
+  key_codes.page_up,
+  key_codes.page_down,
+  key_codes.home,
+  key_codes.end,
   escape,
 ]
 
@@ -566,6 +556,6 @@ test "keys that come quickly leave the same screen as slow ones" (presses: Press
 }
 
 test "so does a key that comes straight after the Esc that closes the help" {
-  keys: List<Text> = ["?", escape, each("n", screens.down)]
+  keys: List<Text> = ["?", escape, each("n", key_codes.down)]
   expect screen_after([keys.join("")], 0ms) == screen_after(keys, 80ms)
 }

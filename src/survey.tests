@@ -4,10 +4,14 @@ type Level = Int where -6 <= it <= 6
 type Threshold = Int where 0 <= it <= 13
 
 // A full cycle of n degrees uses n² millionths of this joint's life.
-fn square_law() -> LifeTable { life.parse("1,1000000\n100,100") }
+fn sturdy_joint() -> LifeTable { life.parse("1,1000000\n100,100") }
 
 fn survey_of(values: [Int], threshold: Swing) -> Survey {
-  Survey.new(rank(values.map(value => Temperature(value)), square_law()), square_law(), threshold)
+  Survey.new(
+    rank(values.map(value => Temperature(value)), sturdy_joint()),
+    sturdy_joint(),
+    threshold,
+  )
 }
 
 fn millionths(wear: F64) -> Int {
@@ -26,9 +30,9 @@ test "of cycles with equal wear, the earliest is first" {
 }
 
 test "a reversal of just the threshold counts, and a smaller one doesn't" {
-  ranked = rank([20.1, 30.4, 30.1, 40], square_law())
-  expect Survey.new(ranked, square_law(), 0.3).full_cycles == 1
-  expect Survey.new(ranked, square_law(), 0.300001).full_cycles == 0
+  ranked = rank([20.1, 30.4, 30.1, 40], sturdy_joint())
+  expect Survey.new(ranked, sturdy_joint(), 0.3).full_cycles == 1
+  expect Survey.new(ranked, sturdy_joint(), 0.300001).full_cycles == 0
 }
 
 test "a record of nothing but noise has no wear" {

@@ -1,9 +1,10 @@
+import /test/key_codes { down, left, right, shift_left, shift_right, up }
 import ./astm
 import ./histogram
-import ./life
-import ./recording
-import ./samples { explore, explore_csv, nested }
-import ./screens { down, left, lines_after, press, right, shift_left, shift_right, shows, up }
+import ./samples {
+  example_with, explore, explore_csv, explore_example, faulty_example, nested, spiked,
+}
+import ./screens { lines_after, press, shows }
 import ./sheet
 import ./sieve { Rules }
 import ./stretch { Skip }
@@ -108,7 +109,7 @@ fn total_after(take app: Explorer, keys: Str = "") -> Text {
 
 // The life table covers swings from 10° to 20°, and n degrees use n² / 100,000 of the life.
 fn with_short_table(csv: Str, threshold: degrees.Swing = 0.5) -> Explorer {
-  Explorer.new(recording.parse(csv), life.parse("10,1000\n20,250"), threshold)
+  explore_csv(csv, threshold, joint: samples.table_10_to_20)
 }
 
 test "a total of which a ninth is extrapolated is marked, until that's noise" {
@@ -152,14 +153,11 @@ test "exactly a tenth isn't marked, however the sums are rounded, and a little m
   expect total_after(with_short_table("0,0\n1,{small * 3}\n2,{more}\n")).contains("~")
 }
 
-const example_record: [u8] = embed "../examples/pack.csv"
-const example_table: [u8] = embed "../examples/life.csv"
-
 test "the example's total is only marked once it has a fault code" {
-  (csv, joint) = (sheet.decode(example_record), life.parse(sheet.decode(example_table)))
-  expect total_after(Explorer.new(recording.parse(csv), joint, 0.5)) == "Wear 0.807% of life"
+  csv = sheet.decode(samples.example_record)
+  expect total_after(explore_example(csv)) == "Wear 0.807% of life"
   faulty = csv.replace("2026-01-05 00:10,5.41", "2026-01-05 00:10,9999")
-  expect total_after(Explorer.new(recording.parse(faulty), joint, 0.5)) == "Wear ~101% of life"
+  expect total_after(explore_example(faulty)) == "Wear ~101% of life"
 }
 
 test "a digit visits that rank, and the brackets jump to its ends" {
@@ -219,10 +217,10 @@ test "each key that visits a cycle selects it, and zooms to it" {
 test "the list's keys select a cycle, and leave the window alone" {
   (keys, position) = each(
     (down.repeat(3) + up, 2),
-    (Text(screens.end), 29),
-    (screens.end + screens.home, 0),
-    (Text(screens.page_down), 5),  // the last of the six rows that fit
-    (screens.end + screens.page_up, 24),
+    (Text(key_codes.end), 29),
+    (key_codes.end + key_codes.home, 0),
+    (Text(key_codes.page_down), 5),  // the last of the six rows that fit
+    (key_codes.end + key_codes.page_up, 24),
   )
   var app = dying_away()
   _ = press(edit app, keys)
@@ -331,7 +329,7 @@ fn numbers_at(edit app: Explorer, keys: Str, size: (Int, Int)) -> List<List<Text
 
 test "a number on a narrow screen is the same as on a wide one, or is marked as cut" {
   (swing, last) = each<(degrees.Swing, degrees.Temperature)>((1, 60), (1, 1_000_000), (0.0007, -20))
-  (keys, rows) = (each("", screens.end), each(18, 40))
+  (keys, rows) = (each("", key_codes.end), each(18, 40))
   var app = wobbling(swing, last)
   wide = numbers_at(edit app, keys, (200, rows))
   for columns in 72..=84 {
@@ -343,10 +341,8 @@ test "a number on a narrow screen is the same as on a wide one, or is marked as 
 
 // A full cycle of n degrees uses n² / 1,000 percent of the life.
 fn with_long_table(csv: Str, rules: Rules = Rules {}) -> Explorer {
-  Explorer.new(recording.parse(csv, rules: rules), life.parse("1,100000\n100,10"), 0.5)
+  explore_csv(csv, 0.5, rules, samples.table_1_to_100)
 }
-
-const spiked = "0,20\n1,40\n2,90\n3,30\n4,50\n"
 
 test "x sets aside the reading that's near, and u undoes each x in turn" {
   (keys, title, wear) = each(
@@ -416,7 +412,7 @@ fn with_blanks(levels: [Mild], blanks: [Int]) -> Text {
 
 // Returns the totals, the list and the histogram, with the top of the list selected.
 fn results_of(app: Explorer) -> List<Text> {
-  lines = lines_after(app, screens.home)
+  lines = lines_after(app, key_codes.home)
   lines[1..2] + lines[14..23]
 }
 
@@ -507,22 +503,19 @@ test "they do nothing with no chosen width, or no cycles" {
   expect lines_after(app, each(`{`, `}`)) == lines_after(app)
 }
 
-fn example_with(reading: Str) -> Explorer {
-  csv = sheet.decode(example_record).replace("2026-01-10 12:00,11.04", "2026-01-10 12:00,{reading}")
-  Explorer.new(recording.parse(csv), life.parse(sheet.decode(example_table)), 0.5)
-}
-
 // Returns the list's rows as they're spaced, with the histogram beside them.
 fn list_after(take app: Explorer, keys: Str = "") -> List<Text> {
   press(edit app, keys).text().lines()[14..21].map(line => Text(line))
 }
 
 test "start times are whole again once a spike is set aside, and u puts the list back" {
-  lines = lines_after(example_with("850"), "1]x")
+  lines = lines_after(explore_example(faulty_example()), "1]x")
   expect lines[1].starts_with("Wear 0.807%")
   expect lines[15].starts_with("1 79.38° ▼ half 0.102% 2026-01-06 11:30:00")
-  expect list_after(example_with("850"), "1]x") == list_after(example_with(""))
-  expect list_after(example_with("850"), "1]xu") == list_after(example_with("850"))
+  expect list_after(explore_example(faulty_example()), "1]x")
+    == list_after(explore_example(example_with("")))
+  expect list_after(explore_example(faulty_example()), "1]xu")
+    == list_after(explore_example(faulty_example()))
 }
 
 const list_keys = [
@@ -535,17 +528,17 @@ const list_keys = [
   "n",
   down,
   up,
-  screens.page_down,
-  screens.page_up,
-  screens.end,
+  key_codes.page_down,
+  key_codes.page_up,
+  key_codes.end,
 ]
 
 type Choices = List<u8> where it.size <= 6
 
 test "the list depends on what it shows, and not on what it showed before" (choices: Choices) {
-  var app = example_with("850")
+  var app = explore_example(faulty_example())
   keys = choices.map(choice => list_keys[choice % list_keys.size]).join("")
-  last = each(screens.home, screens.end)
+  last = each(key_codes.home, key_codes.end)
   lines = press(edit app, keys + last).text().lines()[14..21].map(line => Text(line))
   fresh = Explorer.new(app.record.value, app.joint.value, app.survey.threshold)
   expect lines == list_after(fresh, last)
@@ -554,7 +547,7 @@ test "the list depends on what it shows, and not on what it showed before" (choi
 test "its columns fit the rows in view as soon as a key or a resize changes those" (
   choices: Choices,
 ) {
-  var app = example_with("850"), session = ui.Session.new((100, 24))
+  var app = explore_example(faulty_example()), session = ui.Session.new((100, 24))
   for choice in choices {
     session.send_keys(list_keys[choice % list_keys.size])
     if choice >= 200 { session.resize((100, choice - 180)) }

@@ -2,19 +2,13 @@
 import io
 import random
 import ./driver { Driver }
+import ./key_codes { ctrl_c, down, left, page_down, page_up, right, up }
 
 const presses = 300
 const time_to_catch_up = 3s
 
 // The presses of a held key would have taken ten seconds to come.
 const time_for_a_hold = 10s + time_to_catch_up
-
-const up = "\x1b[A"
-const down = "\x1b[B"
-const right = "\x1b[C"
-const left = "\x1b[D"
-const page_up = "\x1b[5~"
-const page_down = "\x1b[6~"
 
 fn write_record(rows: Int) {
   var noise = random.new(1)
@@ -83,5 +77,5 @@ fn main() {
 
   var binned = start_zoomed_in(:narrowest_bins)
   expect_soon(edit binned, down.repeat(presses), "#301 ")
-  quit_soon(edit binned, "{right.repeat(presses)}\x03", 130)
+  quit_soon(edit binned, "{right.repeat(presses)}{ctrl_c}", 130)
 }
