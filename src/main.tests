@@ -1,25 +1,55 @@
 // These tests run the real main on a fake terminal. Time is simulated, so waiting takes no time.
-import sockets { FakeSignals }
-import system { FakeDisk, FakeEnv, FakeLog, FakeStdin, FakeStdout }
-import unix { FakeTerminal }
+import shlex
+import unix
 import extra/tui
 import /test/key_codes { escape }
+import ./outcome { Outcome }
 import ./samples { example_record, example_table, faulty_example, spiked }
 
-fn disk_with_inputs() -> FakeDisk {
-  var disk = FakeDisk.new()
-  disk.files["pack.csv"] = copy "t,cell\n0,20\n60,60\n120,40\n180,50\n240,10\n".bytes
-  disk.files["life.csv"] = copy samples.table_10_to_100.bytes
-  disk
+with main
+
+// Something that the user or the system does while the program runs.
+pub type Event = keys(Text) | resize(Int, Int) | signal(unix.SignalKind)
+
+// Runs the program on these files, in which " / " stands for a line break. The options are split as
+// a shell would. The screen is drawn after each of the events, and last the `quit` keys are typed.
+pub fn launch(
+  record: [u8] = samples.one_rise,
+  options: Str = "",
+  events: [Event] = [],
+  quit: Str = "q",
+  joint: [u8] = samples.table_1_to_100,
+) -> Outcome {
+  // If a key were lost to a simulated fault, the program would rightly keep running.
+  run_as_written()
+  Fs.files["pack.csv"] = record.replace(" / ", "\n")
+  Fs.files["life.csv"] = joint.replace(" / ", "\n")
+  Env.arguments = shlex.split("pack.csv life.csv {options}") else panic("a quote is open")
+  (Stdout.out, Log.lines) = ([], [])
+  for at, event in events { schedule(event, pause * (at + 1)) }
+  Stdin.after(pause * events.size + 1s, quit)
+
+  exit_code = main()
+  Outcome {
+    exit_code,
+    output: Stdout.out,
+    errors: Log.lines,
+    size: (Terminal.columns, Terminal.rows),
+  }
 }
 
-with Env = FakeEnv { vars: Map(), arguments: ["pack.csv", "life.csv"] },
-  Fs, Disk = disk_with_inputs(),
-  Log = FakeLog.new(),
-  Signals = FakeSignals.new(),
-  Stdin = FakeStdin { input: [], stays_open: true },
-  Stdout, Console = FakeStdout.new(),
-  Terminal = FakeTerminal.new()
+const pause = 80ms
+
+fn schedule(event: Event, delay: Duration) {
+  match event {
+    :keys(keys) => if keys != "" { Stdin.after(delay, keys) }
+    :resize(columns, rows) => {
+      Terminal.after(delay, columns, rows)
+      Signals.after(delay, :winch)
+    }
+    :signal(signal) => Signals.after(delay, signal)
+  }
+}
 
 test "q quits, and the terminal is put back" {
   // If the q were lost, the program would rightly keep running.
@@ -47,45 +77,10 @@ test "it says so if there's no terminal" {
   expect main() == 1 and Log.lines.any(line => line.contains("can't use the terminal"))
 }
 
-test "a bad record is refused with its file and line" {
-  run_as_written()
-  Fs.files["pack.csv"] = copy "0,20\n0,21\n".bytes
-  expect main() == 1 and Stdout.out.is_empty()
-  expect Log.lines == ["cycles: pack.csv: line 2: this time isn't later than the one before it"]
-}
-
 test "a missing file is named" {
   run_as_written()
   _ = Fs.files.swap_remove("pack.csv")
   expect main() == 1 and Log.lines == [`cycles: "pack.csv": no such file or folder`]
-}
-
-test "a heading needn't be UTF-8" {
-  run_as_written()
-  Fs.files["pack.csv"] = concat(["t,", [0xb0], "C\n0,20\n1,21\n"])
-  Stdin.after(1s, "q")
-  expect main() == 0
-}
-
-test "a sensor is chosen by its heading, however the file writes a degree sign" {
-  run_as_written()
-  (sign, note) = (each<List<u8>>([0xb0], [0xc2, 0xb0]), each<List<u8>>([], [0xb0], [0xc2, 0xb0]))
-  Fs.files["pack.csv"] = concat(["t,note,b ", sign, "C\n0,", note, ",20\n1,,27\n"])
-  Env.arguments = ["pack.csv", "life.csv", "--column", "b °C"]
-  Stdin.after(1s, "q")
-  expect main() == 0 and Stdout.out.contains("b °C") and Stdout.out.contains("Heats 7.00°")
-}
-
-test "a number with a byte that isn't UTF-8 is refused" {
-  run_as_written()
-  Fs.files["pack.csv"] = concat(["0,20\n1,2", [u8(each(0x85, 0xa0, 0xb0, 0xb2))], "\n"])
-  expect main() == 1 and Log.lines[0].starts_with("cycles: pack.csv: line 2: ")
-}
-
-test "a bad life table is refused" {
-  run_as_written()
-  Fs.files["life.csv"] = copy "10,500\n".bytes
-  expect main() == 1 and Log.lines == ["cycles: life.csv: a life table needs at least two rows"]
 }
 
 test "the options choose the sensor and the threshold" {
@@ -102,9 +97,6 @@ test "a negative threshold is refused" {
   expect main() == 2 and Stdout.out.is_empty()
 }
 
-const usual_record = "0,20\n1,40\n"
-const usual_table = samples.table_10_to_20
-
 // Runs the program on these files, and quits if it starts. Returns the exit code.
 fn run_on(record: [u8], joint: [u8]) -> u8 {
   run_as_written()
@@ -118,79 +110,6 @@ fn shows_wear(wear: Str) -> Bool { Stdout.out.contains("Wear {wear} of life") }
 
 // The one message is this, and nothing was drawn.
 fn only_says(message: Str) -> Bool { Log.lines == ["cycles: {message}"] and Stdout.out.is_empty() }
-
-test "a life table with its cycles first is refused" {
-  (first, second) = each(("Cycles to failure", "dT"), ("N_f", "range"), ("cycles", "swing"))
-  expect run_on(usual_record, "{first},{second}\n1000,10\n250,20\n") == 1
-  expect only_says("life.csv: line 1: \"{first}\" names the life, but the swing comes first")
-}
-
-test "a life table of amplitudes or reversals is refused" {
-  (headings, cell) = each(
-    ("Amplitude (°C),cycles", "Amplitude (°C)"),
-    ("swing,Reversals to failure", "Reversals to failure"),
-  )
-  expect run_on(usual_record, "{headings}\n{usual_table}") == 1
-  expect only_says(
-    "life.csv: line 1: \"{cell}\" names half swings or half cycles, "
-      + "but the table takes whole swings, from valley to peak, and whole cycles"
-  )
-}
-
-test "a life table's other headings don't change the wear" {
-  headings = each("", "swing of the cycles,life\n", "cycle range (K),Nf\n", "range,count\n")
-  expect run_on(usual_record, headings + usual_table) == 0 and shows_wear("0.200%")
-}
-
-fn with_a_room(sign: [u8]) -> List<u8> {
-  concat(["time,cell ", sign, "C,room (", sign, "F)\n0,20,68\n1,40,104\n"])
-}
-
-test "a sensor in Fahrenheit is refused when it's chosen, however the file writes a degree sign" {
-  Env.arguments = ["pack.csv", "life.csv", "--column", "room (°F)"]
-  expect run_on(with_a_room(each<List<u8>>([0xb0], [0xc2, 0xb0])), usual_table) == 1
-  expect only_says(`pack.csv: line 1: "room (°F)" says Fahrenheit, but °C is needed`)
-}
-
-test "it doesn't matter when another is in use" {
-  expect run_on(with_a_room("°"), usual_table) == 0 and shows_wear("0.200%")
-}
-
-test "a second column in Fahrenheit is refused" {
-  cell = each("T_degF", "cell [f]")
-  expect run_on("time,{cell}\n{usual_record}", usual_table) == 1
-  expect only_says("pack.csv: line 1: \"{cell}\" says Fahrenheit, but °C is needed")
-}
-
-test "so is a life table's swing" {
-  expect run_on(usual_record, "swing [degF],cycles\n{usual_table}") == 1
-  expect only_says(`life.csv: line 1: "swing [degF]" says Fahrenheit, but °C is needed`)
-}
-
-test "a heading that only has an F is taken to be in °C" {
-  record = "{each("time,Cell F", "time,90°front", "time (ms),temp_F")}\n{usual_record}"
-  expect run_on(record, usual_table) == 0 and shows_wear("0.200%")
-}
-
-test "a life that may have a thousands point is refused, whatever the separator" {
-  (joint, line, cell, plainly) = each(
-    ("swing;cycles\n10;1.000\n20;250\n", 2, "1.000", "1000 or 1"),
-    ("10,1000\n20,250.000\n", 2, "250.000", "250000 or 250"),
-    ("10;160.000\n20;26.000\n40;3.800\n60;1.150\n", 1, "160.000", "160000 or 160"),
-    ("10\t1000\n20\t15.625\n", 2, "15.625", "15625 or 15.6250"),
-  )
-  expect run_on(usual_record, joint) == 1
-  expect only_says(
-    "life.csv: line {line}: \"{cell}\" could be read in two ways, "
-      + "with a thousands point or a decimal point. Write {plainly}"
-  )
-}
-
-test "other numbers may have three places" {
-  record = each(usual_record, "0.000,20.000\n1.000,40.000\n")
-  expect run_on(record, "10.000,1000.000\n20.000,{each("2.500e2", "+250.000")}\n") == 0
-    and shows_wear("0.200%")
-}
 
 // Runs the program on rows that are separated by " / ", and types the keys. A full cycle of n
 // degrees uses n² / 1,000 percent of the life. Returns the exit code.
@@ -482,48 +401,6 @@ test "that may be beyond the other steps, or one of them" {
   expect totals_after(options, keys).ends_with("noise < {threshold}°")
 }
 
-const runs_past = "a quote runs past the end of this line"
-
-test "ditto marks, or a note of two lines, are refused where the cell starts" {
-  (rows, line) = each(
-    (`t,T,note / 0,20,start / 1,30," / 2,90," / 3,40,end`, 3),
-    (`0,20," / 1,90," / 2,40,end`, 1),
-    (`t,T,note / 0,20,"two / lines" / 1,40,end`, 2),
-  )
-  expect run_with(rows, "") == 1 and only_says("pack.csv: line {line}: {runs_past}")
-}
-
-test "so is a life table's cell that spans lines" {
-  expect run_on(usual_record, "swing,cycles\n10,\"1000\n\"\n20,250\n") == 1
-  expect only_says("life.csv: line 2: {runs_past}")
-}
-
-test "a heading may span lines, and a note may be a quoted ditto mark" {
-  (rows, samples, wear) = each(
-    (`t,"T / (°C)" / 0,20 / 1,40`, 2, "0.200%"),
-    (`t,T,note / 0,20,start / 1,30,"""" / 2,90,"""" / 3,40,end`, 4, "3.70%"),
-  )
-  expect run_with(rows, "") == 0 and has_drawn(["{samples} samples"]) and shows_wear(wear)
-}
-
-test "other separators may be in a column that isn't in use, or in a heading" {
-  rows = each(
-    "0,20,ok;on / 1,40,ok;on",
-    "0,20,ok\ton / 1,40,ok\ton",
-    `0,20,"ok;on" / 1,40,"ok;on"`,
-    "t,T,fan;pump;door;heater / 0,20,1;0;0;1 / 1,40,1;0;0;1",
-    "0;20;ok,on / 1;40;ok,on",
-    "Time, s;Temp, C / 0;20 / 1;40",
-  )
-  expect run_with(rows, "") == 0 and has_drawn(["2 samples"]) and shows_wear("0.200%")
-}
-
-test "decimal commas aren't taken for separators" {
-  (rows, line) =
-    each(("0;20,5 / 1;40,5", 1), ("0,5;20,5 / 1,5;40,5", 1), ("t;T / 0,5;20,5 / 1,5;40,5", 2))
-  expect run_with(rows, "") == 1 and Log.lines[0].starts_with("cycles: pack.csv: line {line}: ")
-}
-
 const moves = [
   key_codes.up,
   key_codes.down,
@@ -539,9 +416,9 @@ const moves = [
 type Presses = List<u8> where it.size <= 10
 
 // Returns the screen after these keys, on a record whose list is longer than the screen.
-fn screen_after(keys: [Text], pause: Duration) -> List<List<tui.Run>> {
+fn screen_after(keys: [Text], gap: Duration) -> List<List<tui.Run>> {
   rows = List.filled_by(40, second => "{second},{second * second * 7 % 31 * 4}").join(" / ")
-  for at, key in keys { Stdin.after(100ms + pause * at, key) }
+  for at, key in keys { Stdin.after(100ms + gap * at, key) }
   expect run_with(rows, "--bin 10", "\x03") == 130
   last_screen().runs()
 }

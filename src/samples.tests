@@ -16,6 +16,9 @@ pub const table_1_to_100 = "1,100000\n100,10\n"
 // record ends with a fall of 20°.
 pub const nested = [0, 60, 40, 50, 45, 46, 30, 60, 80, 60]
 
+// One half cycle of 20°.
+pub const one_rise = "0,20\n1,40\n"
+
 // The 90 is a bad reading, and `]` goes to it.
 pub const spiked = "0,20\n1,40\n2,90\n3,30\n4,50\n"
 
