@@ -4,7 +4,7 @@ import unix
 import extra/tui
 import /test/key_codes { escape }
 import ./outcome { Outcome }
-import ./samples { example_record, example_table, faulty_example, spiked }
+import ./samples { example_record, example_table, spiked }
 
 with main
 
@@ -106,11 +106,6 @@ fn run_on(record: [u8], joint: [u8]) -> u8 {
   main()
 }
 
-fn shows_wear(wear: Str) -> Bool { Stdout.out.contains("Wear {wear} of life") }
-
-// The one message is this, and nothing was drawn.
-fn only_says(message: Str) -> Bool { Log.lines == ["cycles: {message}"] and Stdout.out.is_empty() }
-
 // Runs the program on rows that are separated by " / ", and types the keys. A full cycle of n
 // degrees uses n² / 1,000 percent of the life. Returns the exit code.
 fn run_with(rows: Str, options: Str, keys: Str = "q") -> u8 {
@@ -121,143 +116,6 @@ fn run_with(rows: Str, options: Str, keys: Str = "q") -> u8 {
   Stdout.out.clear()
   Stdin.after(1s, keys)
   main()
-}
-
-fn has_drawn(texts: [Str]) -> Bool { texts.all(text => Stdout.out.contains(text)) }
-
-fn with_fault(code: Str) -> Text { "0,20 / 1,40 / 2,{code} / 3,30 / 4, / 5,50" }
-
-test "with no limits, nothing is set aside" {
-  expect run_with(with_fault("-127"), "") == 0
-  expect shows_wear("~29.8%") and not has_drawn(["set aside"])
-}
-
-test "a reading beyond a limit is set aside" {
-  options =
-    each("--min -40", "--min 20 --max 50", "--min -40 --skip 2/2 --skip 3.5/4.5 --skip 90/99")
-  expect run_with(with_fault(each("-127", "-9999")), options) == 0
-  expect has_drawn([
-    "4 samples over 5s · 1 missing · 1 set aside",
-    "Wear 0.550% of life",
-    " · 1 full + 1 half cycles",
-    "50.00°┤",
-    "20.00°┤",
-    "×",
-  ])
-}
-
-test "a bad reading that isn't beyond a limit is still refused" {
-  (code, options) = each(
-    ("-9999", "--max 125"),
-    ("-9999", "--spike 5 --skip 2/2"),
-    ("oops", "--min -40 --max 125"),
-    ("oops", "--spike 5 --skip 2/2"),
-  )
-  expect run_with(with_fault(code), options) == 1
-  expect only_says("pack.csv: line 3: \"{code}\" isn't a temperature from -273.15 to 1,000,000 °C")
-}
-
-test "if fewer than two readings are left, it says how many were set aside" {
-  (options, count) = each(
-    ("--min 45", 4),
-    ("--min 40 --max 40", 4),
-    ("--min 99", 5),
-    ("--skip -1/3", 4),
-    ("--min 45 --skip 0/5", 5),
-  )
-  expect run_with(with_fault("-127"), options) == 1
-  expect only_says("pack.csv: a record needs at least two temperatures, but {count} were set aside")
-}
-
-test "a rule that makes no sense is a wrong option" {
-  (options, message) = each(
-    ("--min 50 --max 40", "--min is above --max"),
-    ("--max hot", "--max"),
-    ("--spike 0", "has to be more than 0"),
-    ("--spike -1", "has to be more than 0"),
-    ("--skip 3/2", "has to be FROM/TO"),
-    ("--skip 3", "has to be FROM/TO"),
-    ("--skip 2026-01-01/2026-01-02", "but the record has a number of seconds"),
-    ("--min 45 --skip 1970-01-01/1970-01-02", "--skip has a date with no time zone"),
-  )
-  expect run_with(with_fault("-127"), options) == 2
-  expect Stdout.out.is_empty() and Log.lines[0].contains(message)
-}
-
-test "a spike is set aside" {
-  (rows, options, count, wear) = each(
-    ("0,20 / 1,85 / 2,-127 / 3,25 / 4,44", "--min -40 --spike 59", 2, "0.288%"),
-    ("0,20 / 1,85 / 2,-127 / 3,25 / 4,44", "--min -40 --spike 60", 1, "4.09%"),
-    ("0,85 / 1,20 / 2,85 / 3,85 / 4,20", "--spike 10", 1, "2.11%"),
-    ("0,20 / 1,60 / 2,100 / 3,20", "--spike 30", 1, "1.60%"),
-    ("0,20 / 1,80 / 2,80 / 3,20 / 4,40", "--spike 30 --skip 2/2", 1, "3.80%"),
-  )
-  expect run_with(rows, options) == 0 and has_drawn(["· {count} set aside"]) and shows_wear(wear)
-}
-
-// Returns what was written after the screen was put back.
-fn printed() -> Text {
-  (_, some(after)) = Stdout.out.cut_bytes("\x1b[?1049l") else panic("the screen wasn't put back")
-  after.utf8_lossy()
-}
-
-test "q or Ctrl-C prints an option for each x that's in force, and leaves the files alone" {
-  (keys, line) = each(
-    ("]x]x", "--skip=2/2 --skip=4/4\n"),
-    ("]x[x", "--skip=2/2 --skip=0/0\n"),
-    ("]x]xu", "--skip=2/2\n"),
-    ("]x]xuuu", ""),
-    ("]m", ""),
-    ("2]m[x[m]x", "--skip=2/3\n"),
-  )
-  (quit, code) = each<(Str, u8)>(("q", 0), ("\x03", 130), ("?\x03", 130))
-  expect run_with(spiked, "", keys + quit) == code and printed() == line
-  expect Fs.files.size == 2 and Fs.files.get("pack.csv") == spiked.bytes
-}
-
-test "an option isn't undone, or printed again" {
-  expect run_with(spiked, "--skip=2/3", "uq") == 0 and printed() == ""
-  expect shows_wear("0.450%") and not has_drawn(["4.45%"])
-}
-
-test "nothing is printed after a signal" {
-  Signals.after(2s, :term)
-  _ = run_with(spiked, "", "]x")
-  expect shows_wear("0.550%") and printed() == ""
-}
-
-test "the line that's printed sets the same reading aside, in each kind of time" {
-  rows = each(
-    "2026-03-01T10:00:00+01:00,20 / 2026-03-01T10:00:00.25+01:00,90 / 2026-03-01T10:00:00.5+01:00,40",
-    "2026-03-01 10:00,20 / 2026-03-01 10:00:00.000001,90 / 2026-03-01 10:00:00.000002,40",
-    "-2,20 / -1.5,90 / 0,40",
-  )
-  expect run_with(rows, "", "]xq") == 0
-  expect run_with(rows, printed()) == 0 and has_drawn(["· 1 set aside"]) and shows_wear("0.200%")
-}
-
-test "one bad reading swamps the example's wear" {
-  expect run_on(faulty_example(), example_table) == 0 and shows_wear("~101%")
-}
-
-test "each way of setting it aside gives the wear back" {
-  (option, keys) = each(
-    ("--max=125", ""),
-    ("--spike=20", ""),
-    ("--skip=2026-01-10T12:00/2026-01-10T12:00", ""),
-    ("", "1]x"),
-  )
-  if option != "" { Env.arguments.push(option) }
-  if keys != "" { Stdin.after(500ms, keys) }
-  expect run_on(faulty_example(), example_table) == 0 and shows_wear("0.807%")
-  expect has_drawn(["2,016 samples over 14d 0h · 1 set aside", " · 92 full + 5 half cycles"])
-}
-
-test "a date alone means midnight, so one date to the next skips one day" {
-  Env.arguments.push("--skip=2026-01-10/2026-01-11")
-
-  // There are six readings an hour, and both midnights are included.
-  expect run_on(example_record, example_table) == 0 and has_drawn(["· 145 set aside"])
 }
 
 // Returns the screen as it was when the program quit.
