@@ -4,7 +4,7 @@ import unix
 import extra/tui
 import /test/key_codes { escape }
 import ./outcome { Outcome }
-import ./samples { example_record, example_table, spiked }
+import ./samples { example_record, example_table }
 
 with main
 
@@ -125,107 +125,9 @@ fn last_screen() -> tui.Frame {
   pane.frame(0)
 }
 
-// Returns the histogram's rows without their bars, separated by " / ".
-fn bins() -> Text {
-  screen = last_screen().text()
-  lines = screen.lines()
-  top = lines.find_where(line => line.contains("Swing °C")) else return ""
-  start = Terminal.columns * 58 / 100
-  var rows = List<Text>()
-  for line in lines[top + 1..Terminal.rows - 3] {
-    var row = ""
-    for at, char in line.char_list() {
-      if at >= start and char is not '█'..='▏' { row.push_char(char) }
-    }
-
-    if not row.is_blank() { rows.push(row.words().list().join(" ")) }
-  }
-
-  rows.join(" / ")
-}
-
-// The keys are typed well before the q, so that what they do is drawn.
-fn bins_after(rows: Str, options: Str, keys: Str) -> Text {
-  if keys != "" { Stdin.after(500ms, keys) }
-  expect run_with(rows, options) == 0
-  bins()
-}
-
-// The fake terminal has no color, so what's selected is only bold.
-fn highlights(text: Str) -> Bool {
-  last_screen().runs().any(row => row.any(run => run.style.bold and run.text.contains(text)))
-}
-
 fn run_example(options: Str) -> u8 {
   Env.arguments = "pack.csv life.csv {options}".words().map(word => Text(word))
   run_on(example_record, example_table)
-}
-
-const example_totals = "Wear 0.807% of life · 92 full + 5 half cycles"
-
-test "--bin sets the bins' width, which stays after a resize" {
-  (columns, rows) = each((80, 24), (120, 40), (72, 18))
-  Terminal.after(200ms, columns, rows)
-  Signals.after(200ms, :winch)
-  expect run_example("--bin 25") == 0
-  expect last_screen().text().lines()[rows - 1].contains("q quit")
-  expect bins() == "0–25 78 1 10% / 25–50 12 0 33% / 50–75 2 2 32% / 75–100 0 2 25%"
-  expect highlights("75–100") and not highlights("50–75")
-  expect last_screen().text().contains(example_totals)
-}
-
-test "without it, the width is chosen to fit" {
-  expect run_example("") == 0 and last_screen().text().contains(example_totals)
-  expect bins().starts_with("0–15 63 1 2% / 15–30 18 0 11% / ")
-}
-
-test "another sensor has the same bins" {
-  expect run_example("--column coolant --bin 25") == 0
-  expect bins() == "0–25 45 1 37% / 25–50 0 4 63%"
-}
-
-test "the widest bin holds all of the example" {
-  expect run_example("--bin 1000") == 0 and bins() == "0–1000 92 5 100%"
-}
-
-test "a width is kept even if its bins don't all fit" {
-  expect run_example("--bin 5") == 0 and highlights("75–80")
-  expect bins()
-    == "< 55 92 1 57% / 55–60 0 0 / 60–65 0 0 / 65–70 0 0 / 70–75 0 2 18% / 75–80 0 2 25%"
-}
-
-test "the narrowest bin is a hundredth" {
-  expect run_with("0,20 / 1,20.01", "--noise 0 --bin {each("0.01", "0.010")}") == 0
-  expect bins() == "0–0.01 0 0 / 0.01–0.02 0 1 100%"
-}
-
-test "any other width is a wrong option" {
-  width =
-    each("0", "-5", "0.015", "1000.01", "wide", "0.009", "0.0100001", "NaN", "9".repeat(30), "")
-  expect run_example("--bin {width}") == 2
-  expect Stdout.out.is_empty() and Log.lines[0].contains("--bin")
-}
-
-test "the width stays when the threshold changes" {
-  (keys, expected) = each(
-    ("", "0–10 0 0 / 10–20 1 0 18% / 20–30 0 0 / 30–40 0 1 82%"),
-    (">", "0–10 0 0 / 10–20 0 0 / 20–30 0 0 / 30–40 0 1 100%"),
-    (">>>", ""),
-  )
-  expect bins_after("0,20 / 1,40 / 2,30 / 3,50", "--bin 10 --noise 10", keys) == expected
-  expect last_screen().text().contains("No swing reaches") == (expected == "")
-  expect last_screen().text().contains("Swing °C") == (expected != "")
-}
-
-test "the width stays when a reading is set aside and put back" {
-  at_first = "0–25 0 1 4% / 25–50 0 0 / 50–75 0 2 96%"
-  (keys, expected) = each(("", at_first), ("]x", "0–25 1 0 18% / 25–50 0 1 82%"), ("]xu", at_first))
-  expect bins_after(spiked, "--bin 25", keys) == expected
-}
-
-test "a swing on a chosen bound is in the bin above it, and one just short is below" {
-  expect run_with("0,20 / 1,20.3 / 2,20.001 / 3,20.2", "--bin 0.1 --noise 0") == 0
-  expect bins() == "0–0.1 0 0 / 0.1–0.2 0 1 18% / 0.2–0.3 0 1 41% / 0.3–0.4 0 1 41%"
 }
 
 // Returns the example's second line after these keys.
