@@ -122,7 +122,7 @@ test "a --skip isn't undone by u, or printed again" {
 }
 
 test "no --skip is printed after a signal" {
-  run = launch(spiked, events: [:keys("]x"), :signal(:term)])
+  run = launch(spiked, events: [:keys("]x"), :signal(:term)], quit: "")
   expect run.has_drawn(["Wear 0.550% of life"]) and run.printed() == ""
 }
 
