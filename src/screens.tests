@@ -15,27 +15,40 @@ pub fn render(edit session: ui.Session, edit app: Explorer) -> Frame {
   session.render((edit provider) => with ui.View = edit provider { view.show(edit app) })
 }
 
-// Returns the lines on the screen, with each run of spaces made into one.
+pub fn lines_of(screen: Frame) -> List<Text> { screen.text().lines().map(line => Text(line)) }
+
+// Makes each run of spaces into one.
+pub fn squeeze(line: Str) -> Text { line.words().list().join(" ") }
+
+// Returns the lines on the screen after these keys, squeezed.
 pub fn lines_after(take app: Explorer, keys: Str = "") -> List<Text> {
-  press(edit app, keys).text().lines().map(line => line.words().list().join(" "))
+  lines_of(press(edit app, keys)).map(line => squeeze(line))
 }
 
 pub fn shows(lines: [Text], text: Str) -> Bool { lines.any(line => line.contains(text)) }
 
-// Under the tables, two lines describe the selected cycle, and one has the keys.
-const lines_below_tables = 3
-
-// Returns the lines that have the list and the histogram, from their headings down. They come
-// straight after the chart's line of status.
-pub fn tables_in(screen: Frame) -> List<Text> {
-  lines = screen.text().lines().map(line => line.pad_end(screen.columns))
-  status = lines.find_where(line => line.starts_with("Near")) else panic("there's no status")
-  copy lines[status + 1..lines.size - lines_below_tables]
+// Returns the number of the line that's under the chart, and says what's near the cursor.
+pub fn status_line(lines: [Text]) -> Size {
+  lines.find_where(line => line.starts_with("Near")) else panic("there's no status")
 }
 
-// The histogram has the right-hand 42% of those lines.
-pub fn histogram_start(screen: Frame) -> Size { screen.columns * 58 / 100 }
+// The list and the histogram start on the next line, and are followed by two lines that describe
+// the selected cycle, and one that has the keys.
+const lines_below_tables = 3
 
-pub fn histogram_in(screen: Frame) -> List<Text> {
-  tables_in(screen).map(line => Text.from_chars(line.char_list()[histogram_start(screen)..]))
+// Returns the lines that have the list and the histogram, from their headings down.
+pub fn tables_in(lines: [Text]) -> List<Text> {
+  copy lines[status_line(lines) + 1..lines.size - lines_below_tables]
+}
+
+// Returns each of the screen's lines in two parts. The second is the histogram's, which is the
+// right-hand 42% of the tables.
+pub fn split_off_histogram(screen: Frame) -> List<(Text, Text)> {
+  lines = lines_of(screen)
+  List.filled_by(lines.size, at => {
+    chars = lines[at].pad_end(screen.columns).char_list()
+    has_tables = status_line(lines) < at < lines.size - lines_below_tables
+    start = if has_tables { screen.columns * 58 / 100 } else { chars.size }
+    (Text.from_chars(chars[..start]), Text.from_chars(chars[start..]))
+  })
 }

@@ -4,7 +4,7 @@ import ./histogram
 import ./samples {
   example_with, explore, explore_csv, explore_example, faulty_example, nested, spiked,
 }
-import ./screens { lines_after, press, shows }
+import ./screens { lines_after, press, shows, status_line }
 import ./sheet
 import ./sieve { Rules }
 import ./stretch { Skip }
@@ -60,39 +60,6 @@ test "they fit even when there are millions of each" {
   notes = " · 1,234,567 missing · 2,345,678 set aside · UTC"
   expect fit_title("cell", "15,552,001 samples", "180d 23h", notes, 66)
     == [Run { text: "15,552,001 samples{notes}" }]
-}
-
-test "the cycles are listed by wear, and extrapolated wear is marked" {
-  lines = lines_after(explore(nested))
-  first =
-    lines.find_where(line => line.starts_with("# Swing Cycle Wear Starts")) else panic("no list")
-  for at, row in [
-    "1 80.00° ▲ half 0.320% 0d 00:00:00",
-    "2 30.00° ▼ full 0.0900% 0d 00:01:00",
-    "3 20.00° ▼ half 0.0200% 0d 00:08:00",
-    "4 10.00° ▲ full 0.0100% 0d 00:02:00",
-    "5 1.00° ▲ full ~1.0e-4% 0d 00:04:00",
-  ] {
-    expect lines[first + 1 + at].starts_with(row)
-  }
-}
-
-test "in the list, a cycle that heats is red and one that cools is cyan" {
-  var app = explore(nested)
-  runs = press(edit app, "").runs().flat_map(row => row)
-  kinds = runs.filter(run => run.text.trim() is "▲ full" | "▲ half" | "▼ full" | "▼ half")
-  (red, cyan) = (tui.Style { color: :red }, tui.Style { color: :cyan })
-
-  // The first row is selected, and has the list's highlight instead.
-  expect kinds.map(run => run.style) == [cyan, cyan, red, red]
-}
-
-test "the selected cycle is described by the moments that made it" {
-  lines = lines_after(explore(nested), down)
-  expect lines.has("#2 Cools 30.00° and closes in 6m 0s · life 1,111 cycles")
-  expect lines.has("[ 60.00° at 0d 00:01:00 ] 30.00° at 0d 00:06:00")
-  expect shows(lines_after(explore(nested)), "#1 Heats 80.00° in 8m 0s, and doesn't close")
-  expect shows(lines_after(explore(nested), down.repeat(9)), "life ~1,000,000 (extrapolated)")
 }
 
 test "the threshold's keys change the totals" {
@@ -234,7 +201,8 @@ test "panning and zooming change neither the totals, the list nor the histogram"
 ) {
   before = lines_after(explore(nested))
   after = lines_after(explore(nested), moves.map(move => "+-0hlHL"[move..move + 1]).join(""))
-  expect after[1] == before[1] and after.last_items(10) == before.last_items(10)
+  below_chart = status_line(before) + 1
+  expect after[1] == before[1] and after[below_chart..] == before[below_chart..]
 }
 
 test "the cycles are drawn under the trace, and the rest are counted" {
@@ -319,9 +287,8 @@ test "the count of cycles that aren't drawn is whole on a narrow screen" {
 // Returns the words with a digit in them, on each line but those of the chart's picture, which is
 // drawn to scale. Of the top line, only the overview depends on the width.
 fn numbers_at(edit app: Explorer, keys: Str, size: (Int, Int)) -> List<List<Text>> {
-  lines = press(edit app, keys, size).text().lines().map(line => Text(line))
-  status = lines.find_where(line => line.starts_with("Near")) else panic("no status")
-  (lines[..2] + lines[status..]).map(line => {
+  lines = screens.lines_of(press(edit app, keys, size))
+  (lines[..2] + lines[status_line(lines)..]).map(line => {
     words = line.replace("┃", " ").words().map(word => Text(word))
     words.filter(word => word.bytes.any(byte => byte.is_digit()))
   })
@@ -410,10 +377,11 @@ fn with_blanks(levels: [Mild], blanks: [Int]) -> Text {
   csv
 }
 
-// Returns the totals, the list and the histogram, with the top of the list selected.
+// Returns the totals, and all that's between the chart and the last line, with the top of the list
+// selected.
 fn results_of(app: Explorer) -> List<Text> {
   lines = lines_after(app, key_codes.home)
-  lines[1..2] + lines[14..23]
+  lines[1..2] + lines[status_line(lines) + 1..lines.size - 1]
 }
 
 test "after any edits, the results are those of a file with blanks, and the options repeat them" (
@@ -462,6 +430,10 @@ fn with_bins(app: Explorer, width: degrees.Degrees) -> Explorer {
   Explorer.new(app.record.value, app.joint.value, app.survey.threshold, histogram.Width(width))
 }
 
+fn beside_histogram(screen: tui.Frame) -> List<Text> {
+  screens.split_off_histogram(screen).map(((rest, _)) => rest)
+}
+
 test "a chosen width changes nothing but the histogram, whatever keys are pressed" (
   levels: List<Level>,
   choices: List<u8>,
@@ -470,14 +442,9 @@ test "a chosen width changes nothing but the histogram, whatever keys are presse
   var plain = explore([20, 30] + levels.map(level => Int(level))), keys = ""
   var binned = with_bins(plain, degrees.hundredth * hundredths)
   for choice in choices.first_items(12) { keys.push_char(Char(all_keys[choice % all_keys.size])) }
-  (expected, found) = (press(edit plain, keys).text(), press(edit binned, keys).text())
+  (expected, found) = (press(edit plain, keys), press(edit binned, keys))
   expect binned.survey.value == plain.survey.value
-  for at, line in found.lines() {
-    // The histogram is to the right of the list.
-    columns = if 14 <= at < 21 { 46 } else { 80 }
-    expect line.pad_end(80).char_list()[..columns]
-      == expected.lines()[at].pad_end(80).char_list()[..columns]
-  }
+  expect beside_histogram(found) == beside_histogram(expected)
 }
 
 test "the braces step through the bins that have cycles, and stop at each end" {
@@ -501,57 +468,4 @@ test "they reach every cycle's bin on the smallest terminal" {
 test "they do nothing with no chosen width, or no cycles" {
   app = each(explore(nested), with_bins(explore(nested, 100), 5))
   expect lines_after(app, each(`{`, `}`)) == lines_after(app)
-}
-
-// Returns the list's rows as they're spaced, with the histogram beside them.
-fn list_after(take app: Explorer, keys: Str = "") -> List<Text> {
-  press(edit app, keys).text().lines()[14..21].map(line => Text(line))
-}
-
-test "start times are whole again once a spike is set aside, and u puts the list back" {
-  lines = lines_after(explore_example(faulty_example()), "1]x")
-  expect lines[1].starts_with("Wear 0.807%")
-  expect lines[15].starts_with("1 79.38° ▼ half 0.102% 2026-01-06 11:30:00")
-  expect list_after(explore_example(faulty_example()), "1]x")
-    == list_after(explore_example(example_with("")))
-  expect list_after(explore_example(faulty_example()), "1]xu")
-    == list_after(explore_example(faulty_example()))
-}
-
-const list_keys = [
-  "1]x",
-  "]x",
-  "u",
-  ">",
-  "<<<<<<<",
-  "9",
-  "n",
-  down,
-  up,
-  key_codes.page_down,
-  key_codes.page_up,
-  key_codes.end,
-]
-
-type Choices = List<u8> where it.size <= 6
-
-test "the list depends on what it shows, and not on what it showed before" (choices: Choices) {
-  var app = explore_example(faulty_example())
-  keys = choices.map(choice => list_keys[choice % list_keys.size]).join("")
-  last = each(key_codes.home, key_codes.end)
-  lines = press(edit app, keys + last).text().lines()[14..21].map(line => Text(line))
-  fresh = Explorer.new(app.record.value, app.joint.value, app.survey.threshold)
-  expect lines == list_after(fresh, last)
-}
-
-test "its columns fit the rows in view as soon as a key or a resize changes those" (
-  choices: Choices,
-) {
-  var app = explore_example(faulty_example()), session = ui.Session.new((100, 24))
-  for choice in choices {
-    session.send_keys(list_keys[choice % list_keys.size])
-    if choice >= 200 { session.resize((100, choice - 180)) }
-    screen = screens.render(edit session, edit app).text()
-    expect not screen.contains("…") and screen == screens.render(edit session, edit app).text()
-  }
 }

@@ -8,12 +8,12 @@ with main
 
 // Returns the histogram's rows without their bars, separated by " / ".
 fn bins(run: Outcome) -> Text {
-  rows = screens.histogram_in(run.screen()).map(line => {
-    line.words().filter(word => word.char_list().any(char => char is not '█'..='▏')).join(" ")
+  rows = screens.split_off_histogram(run.screen()).map(((_, row)) => {
+    row.words().filter(word => word.char_list().any(char => char is not '█'..='▏')).join(" ")
   })
 
-  if not rows[0].starts_with("Swing °C") { return "" }
-  rows[1..].filter(row => row != "").join(" / ")
+  top = rows.find_where(row => row.starts_with("Swing °C")) else return ""
+  rows[top + 1..].filter(row => row != "").join(" / ")
 }
 
 // The fake terminal has no color, so what's selected is only bold.
