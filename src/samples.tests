@@ -1,6 +1,7 @@
 // Records and life tables for the tests to explore.
 import ./degrees { Swing }
 import ./explorer { Explorer }
+import ./histogram
 import ./life
 import ./recording
 import ./sheet
@@ -52,4 +53,9 @@ pub fn explore_csv(
 // Explores a record as the program would with the example's life table and no options.
 pub fn explore_example(text: Str) -> Explorer {
   explore_csv(text, 0.5, joint: sheet.decode(example_table))
+}
+
+// Starts again on the same record, as if `--bin` had been given.
+pub fn with_bins(app: Explorer, width: degrees.Degrees) -> Explorer {
+  Explorer.new(app.record.value, app.joint.value, app.survey.threshold, histogram.Width(width))
 }

@@ -1,12 +1,13 @@
-import /test/key_codes { down, left, right, shift_left, shift_right, up }
+// The screen as a whole. Its parts have their own tests, and the keys' are in navigation.tests and
+// setting_aside.tests.
+import /test/key_codes
 import ./astm
-import ./histogram
-import ./samples {
-  example_with, explore, explore_csv, explore_example, faulty_example, nested, spiked,
-}
+import ./samples { explore, explore_csv, explore_example, nested, with_bins }
 import ./screens { lines_after, press, shows, status_line }
 import ./sheet
 import ./sieve { Rules }
+
+// The top line
 
 test "the top of the screen sums up the record" {
   lines = lines_after(explore(nested))
@@ -55,18 +56,18 @@ test "the counts of missing and set-aside readings are whole on a narrow screen"
   }
 }
 
-test "they fit even when there are millions of each" {
+test "the counts of missing and set-aside readings fit even when there are millions of each" {
   notes = " · 1,234,567 missing · 2,345,678 set aside · UTC"
   expect fit_title("cell", "15,552,001 samples", "180d 23h", notes, 66)
     == [Run { text: "15,552,001 samples{notes}" }]
 }
 
-test "the threshold's keys change the totals" {
-  expect lines_after(explore(nested, 10), ">")[1]
-    == "Wear 0.430% of life · 1 full + 2 half cycles · noise < 20°"
-  expect lines_after(explore(nested, 10), "><")[1].contains("2 full + 2 half")
-  expect shows(lines_after(explore(nested, 50), ">"), "No swing reaches the noise threshold.")
+test "the overview shows where the window is" {
+  expect lines_after(explore(nested))[0].ends_with("█".repeat(20))
+  expect lines_after(explore(nested), "[+")[0].ends_with(" " + "█".repeat(11) + "░".repeat(9))
 }
+
+// The totals
 
 // Returns the total as it's shown after these keys.
 fn total_after(take app: Explorer, keys: Str = "") -> Text {
@@ -76,6 +77,13 @@ fn total_after(take app: Explorer, keys: Str = "") -> Text {
 // The life table covers swings from 10° to 20°, and n degrees use n² / 100,000 of the life.
 fn with_short_table(csv: Str, threshold: degrees.Swing = 0.5) -> Explorer {
   explore_csv(csv, threshold, joint: samples.table_10_to_20)
+}
+
+test "the threshold's keys change the totals" {
+  expect lines_after(explore(nested, 10), ">")[1]
+    == "Wear 0.430% of life · 1 full + 2 half cycles · noise < 20°"
+  expect lines_after(explore(nested, 10), "><")[1].contains("2 full + 2 half")
+  expect shows(lines_after(explore(nested, 50), ">"), "No swing reaches the noise threshold.")
 }
 
 test "a total of which a ninth is extrapolated is marked, until that's noise" {
@@ -126,83 +134,7 @@ test "the example's total is only marked once it has a fault code" {
   expect total_after(explore_example(faulty)) == "Wear ~101% of life"
 }
 
-test "a digit visits that rank, and the brackets jump to its ends" {
-  expect shows(lines_after(explore(nested), "4["), "Near 40.00° at 0d 00:02:00 · 6m 0s in view")
-  expect shows(lines_after(explore(nested), "4]"), "Near 50.00° at 0d 00:03:00")
-  expect shows(lines_after(explore(nested), "nnp]"), "Near 30.00° at 0d 00:06:00")
-  expect shows(lines_after(explore(nested), "{down}{down}\r["), "Near 80.00° at 0d 00:08:00")
-  expect shows(lines_after(explore(nested), "5[0"), "Near 45.00° at 0d 00:04:00 · 9m 0s in view")
-}
-
-test "after a jump, that end is marked on the chart at any zoom" {
-  (rank, mark, zoom) = (each(1..=5), each("[", "]"), each("", "+++", "--"))
-  var app = explore(nested)
-  expect ui.highlighted_text(press(edit app, "{rank}{zoom}{mark}")).contains(mark)
-}
-
-// Returns the window's start, cursor and end in minutes, for a record of 128 minutes.
-fn window_after(keys: Str) -> List<Int> {
-  var app = explore(List.filled_by(129, minute => minute))
-  _ = press(edit app, keys)
-  [app.window.start(), app.window.cursor, app.window.end()].map(time => time / labels.minute)
-}
-
-test "each key for zooming halves or doubles the window, or shows the whole record" {
-  expect window_after(each("", "+++0")) == [0, 64, 128]
-  expect window_after(each("+", "=", "++-", "++_")) == [32, 64, 96]
-}
-
-test "each key for panning goes its own way, by a step or by half a screen" {
-  expect window_after("+{each(left, "h")}") == [28, 60, 92]
-  expect window_after("+{each(right, "l")}") == [36, 68, 100]
-  expect window_after("+{each(shift_left, "H")}") == [0, 32, 64]
-  expect window_after("+{each(shift_right, "L")}") == [64, 96, 128]
-}
-
-// Thirty half cycles, each a minute long and smaller than the one before.
-fn dying_away() -> Explorer {
-  explore(List.filled_by(31, minute => (40 - minute) * (minute % 2 * 2 - 1)))
-}
-
-test "each key that visits a cycle selects it, and zooms to it" {
-  rank = each(1..=9)
-  var app = dying_away()
-  _ = press(
-    edit app,
-    each(
-      "{rank}",
-      "1" + "n".repeat(rank - 1),
-      "9n" + "p".repeat(10 - rank),
-      down.repeat(rank - 1) + "\r",
-    ),
-  )
-  expect app.selected == rank - 1 and app.window.width == 4 * labels.minute
-  expect app.window.cursor == rank * labels.minute - 30 * labels.second
-}
-
-test "the list's keys select a cycle, and leave the window alone" {
-  (keys, position) = each(
-    (down.repeat(3) + up, 2),
-    (Text(key_codes.end), 29),
-    (key_codes.end + key_codes.home, 0),
-    (Text(key_codes.page_down), 5),  // the last of the six rows that fit
-    (key_codes.end + key_codes.page_up, 24),
-  )
-  var app = dying_away()
-  _ = press(edit app, keys)
-  expect app.selected == position and app.window == dying_away().window
-}
-
-type Move = Int where 0 <= it <= 6
-
-test "panning and zooming change neither the totals, the list nor the histogram" (
-  moves: List<Move>,
-) {
-  before = lines_after(explore(nested))
-  after = lines_after(explore(nested), moves.map(move => "+-0hlHL"[move..move + 1]).join(""))
-  below_chart = status_line(before) + 1
-  expect after[1] == before[1] and after[below_chart..] == before[below_chart..]
-}
+// The chart, and the terminal's size
 
 test "the cycles are drawn under the trace, and the rest are counted" {
   lines = lines_after(explore(nested))
@@ -215,56 +147,11 @@ test "the cycles are drawn under the trace, and the rest are counted" {
   expect shows(lines, "in view · zoom for 1 more")
 }
 
-test "keys lead from a cycle to those in and around it, and from a moment to its cycle" {
-  expect shows(lines_after(explore(nested), "iiio"), "#4 Heats 10.00°")
-  expect shows(lines_after(explore(nested), "[...,"), "#4 Heats 10.00°")
-}
-
-test "the overview shows where the window is" {
-  expect lines_after(explore(nested))[0].ends_with("█".repeat(20))
-  expect lines_after(explore(nested), "[+")[0].ends_with(" " + "█".repeat(11) + "░".repeat(9))
-}
-
-test "the help fits a standard terminal, and takes the keys until it's closed" {
-  lines = lines_after(explore(nested), "?n")
-  expect shows(lines, "1 to 9") and shows(lines, "Esc closes this")
-  expect shows(lines_after(explore(nested), "?n?"), "#1 Heats")
-  expect not shows(lines_after(explore(nested), "?\x1b"), "1 to 9")
-}
-
-test "? and q close the help too" {
-  expect lines_after(explore(nested), "?n{each("?", "q")}") == lines_after(explore(nested))
-}
-
 test "a terminal that's too small says so" {
   var app = explore(nested)
   expect press(edit app, "", each((71, 24), (80, 17))).text().contains("at least 72 by 18")
   screen = press(edit app, "", (72, 18)).text()
   expect screen.contains("Near") and screen.contains("Swing °C") and screen.contains("q quit")
-}
-
-type Level = Int where -273 <= it <= 1_000_000
-type Columns = Int where 0 <= it <= 160
-type Rows = Int where 0 <= it <= 50
-
-const all_keys = "npio,.[]+-0hlHL<>?19\rxum"
-
-test "any record can be explored on any screen" (
-  levels: List<Level>,
-  choices: List<u8>,
-  columns: Columns,
-  rows: Rows,
-) {
-  var app = explore([20, 20] + levels.map(level => Int(level))), keys = ""
-  for choice in choices.first_items(30) { keys.push_char(Char(all_keys[choice % all_keys.size])) }
-  _ = press(edit app, keys, (columns, rows))
-  expect app.selection() is not none or app.survey.listed.is_empty()
-}
-
-test "between samples, the cursor reads the nearer one" {
-  expect shows(lines_after(explore(nested), "[h"), "Near 0.00° at 0d 00:00:00")
-  expect shows(lines_after(explore(nested), "[l"), "Near 60.00° at 0d 00:01:00")
-  expect shows(lines_after(explore(nested), "[ll"), "Near 60.00° at 0d 00:01:00")
 }
 
 // Wobbles by `swing` 1,200 times, and then leaps to `last`. Its times have microseconds.
@@ -305,10 +192,28 @@ test "a number on a narrow screen is the same as on a wide one, or is marked as 
   }
 }
 
+// Any record and any keys
+
+type Level = Int where -273 <= it <= 1_000_000
+type Columns = Int where 0 <= it <= 160
+type Rows = Int where 0 <= it <= 50
 type Hundredths = Int where 1 <= it <= 100_000
 
-fn with_bins(app: Explorer, width: degrees.Degrees) -> Explorer {
-  Explorer.new(app.record.value, app.joint.value, app.survey.threshold, histogram.Width(width))
+const all_keys = "npio,.[]+-0hlHL<>?19\rxum"
+
+fn keys_for(choices: [u8]) -> Text {
+  Text.from_chars(choices.map(choice => Char(all_keys[choice % all_keys.size])))
+}
+
+test "any record can be explored on any screen" (
+  levels: List<Level>,
+  choices: List<u8>,
+  columns: Columns,
+  rows: Rows,
+) {
+  var app = explore([20, 20] + levels.map(level => Int(level)))
+  _ = press(edit app, keys_for(choices.first_items(30)), (columns, rows))
+  expect app.selection() is not none or app.survey.listed.is_empty()
 }
 
 fn beside_histogram(screen: tui.Frame) -> List<Text> {
@@ -320,33 +225,10 @@ test "a chosen width changes nothing but the histogram, whatever keys are presse
   choices: List<u8>,
   hundredths: Hundredths,
 ) {
-  var plain = explore([20, 30] + levels.map(level => Int(level))), keys = ""
+  var plain = explore([20, 30] + levels.map(level => Int(level)))
   var binned = with_bins(plain, degrees.hundredth * hundredths)
-  for choice in choices.first_items(12) { keys.push_char(Char(all_keys[choice % all_keys.size])) }
+  keys = keys_for(choices.first_items(12))
   (expected, found) = (press(edit plain, keys), press(edit binned, keys))
   expect binned.survey.value == plain.survey.value
   expect beside_histogram(found) == beside_histogram(expected)
-}
-
-test "the braces step through the bins that have cycles, and stop at each end" {
-  // The list is 80°, 30°, 20°, 10° and 1°, of which the last two share a bin.
-  (keys, position) =
-    each((`{`, 1), (`{{`, 2), (`{{{`, 3), (`{{{{`, 3), (`{{{}`, 2), (`{}`, 0), (`}`, 0))
-  var app = with_bins(explore(nested), 15)
-  _ = press(edit app, keys)
-  expect app.selected == position and app.window == explore(nested).window
-}
-
-test "they reach every cycle's bin on the smallest terminal" {
-  var app = with_bins(explore(nested), 0.01)
-  for range in ["30–30.01", "20–20.01", "10–10.01", "1–1.01"] {
-    runs = press(edit app, `{`, (72, 18)).runs().flat_map(row => row)
-    expect runs.any(run => run.style == palette.selected and run.text.trim().starts_with(range))
-    expect runs.any(run => run.text.contains("≥"))
-  }
-}
-
-test "they do nothing with no chosen width, or no cycles" {
-  app = each(explore(nested), with_bins(explore(nested, 100), 5))
-  expect lines_after(app, each(`{`, `}`)) == lines_after(app)
 }
