@@ -6,7 +6,7 @@ fn swings(app: Explorer) -> List<Swing> { app.survey.listed.map(item => item.cyc
 
 fn selected_swing(app: Explorer) -> Swing? { app.selection()?.cycle.swing }
 
-test "it starts on the cycle with the greatest wear" {
+test "the explorer starts on the cycle with the greatest wear" {
   app = samples.explore(samples.nested)
   expect swings(app) == [80, 30, 20, 10, 1] and selected_swing(app) == 80
 }

@@ -94,7 +94,7 @@ test "a table that makes no sense is refused" {
   expect refusal("10,1,000\n20,5") == "line 1: a row needs just a swing and a number of cycles"
 }
 
-test "so is a number that makes none, even in the first row" {
+test "a swing or a life that makes no sense is refused, even in the first row" {
   swing = each("0", "-5", "1O")
   cycles = each("0", "0.5", "inf", "NaN", "many")
   expect refusal("{swing},500\n20,9")
@@ -205,7 +205,7 @@ test "a decimal life is refused just if a whole one could look the same" (
 
 type Thousands = Int where 1_000 <= it <= 999_999
 
-test "each way of writing it that the refusal offers is read as one of its meanings" (
+test "each spelling of a life that the refusal offers is read as one of its meanings" (
   cycles: Thousands,
 ) {
   cell = cycles.with_commas().replace(",", ".")

@@ -59,7 +59,7 @@ test "every short record has the same totals as by ASTM's method" {
   }
 }
 
-test "so does a longer one" (levels: List<Level>) {
+test "a longer record has the same totals as by ASTM's method" (levels: List<Level>) {
   values = levels.map(level => Int(level))
   expect half_swings(count_whole(values)) == astm.half_swings(values)
 }
@@ -105,7 +105,7 @@ test "every short record pairs the same samples as the model" {
   }
 }
 
-test "a longer record pairs the same samples too" (levels: List<Level>) {
+test "a longer record pairs the same samples as the model" (levels: List<Level>) {
   expect pairs_as_modeled(levels.map(level => Int(level)))
 }
 

@@ -49,7 +49,7 @@ test "times have to rise, and be written in one way" {
     == "line 2: this time is a date with no time zone, but the first is a number of seconds"
 }
 
-test "so do the times of rows with no reading" {
+test "the times of rows with no reading have to rise" {
   rows = each("5,20\n5,", "5,20\n4,NaN", "5,\n5,21", "5,NaN\n4,21", "5,\n4,")
   expect refusal("0,19\n{rows}\n9,22\n") == "line 3: this time isn't later than the one before it"
 }
@@ -82,7 +82,7 @@ test "a damaged first row isn't taken for a heading" {
   expect refusal("0,2x\n1,21\n2,22\n").starts_with(`line 1: "2x" isn't a temperature`)
 }
 
-test "nor is one with decimal commas in both cells" {
+test "a first row with decimal commas in both cells isn't taken for a heading" {
   expect refusal("0,5;80,5\n1;21\n2;60\n").starts_with(`line 1: "0,5" isn't a number of seconds`)
 }
 

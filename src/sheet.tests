@@ -74,7 +74,10 @@ test "of several sensors, the one in use is read as °C, or is refused if it's i
   expect record.temperatures.map(value => F64(value)) == [F64(20 + at), F64(40 + at)]
 }
 
-test "so is a life table's swing" (swing: Heading, cycles: Heading) {
+test "a life table's swing is read as °C, or is refused if it's in Fahrenheit" (
+  swing: Heading,
+  cycles: Heading,
+) {
   rows = "10;500\n20;40\n"
   outcome = life_outcome("{written(swing)};{written(cycles)}\n{rows}")
   if is_fahrenheit(swing) {
@@ -166,7 +169,7 @@ test "whatever an unused column holds, a record is read, or is refused at its ba
   expect record.temperatures == [20, 40] and record.missing == 1 and last != "oops"
 }
 
-test "so is one that begins with many rows that have no reading" {
+test "a record that begins with many blank readings is read, whatever an unused column holds" {
   nothing = each("", "NaN")
   gap = List.filled_by(30, second => "{second},{nothing},ok;on\n").join("")
   expect record_outcome("{gap}30,20,ok;on\n31,40,ok;on") == "[20.000000, 40.000000] and 30 missing"

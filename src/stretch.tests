@@ -35,11 +35,11 @@ test "any seconds read back exactly, and need no quotes" (a: Time, b: Time) {
 // A record's dates are in the years 0 to 9999.
 type Dated = Time where -62_167_219_200_000_000 <= it < 253_402_300_800_000_000
 
-test "so do any dates" (a: Dated, b: Dated) {
+test "any dates read back exactly, and need no quotes" (a: Dated, b: Dated) {
   expect reads_back(each(clock.Clock.local, :utc), a, b)
 }
 
-test "a record has no date outside those years" {
+test "a record has no date outside the years 0 to 9999" {
   expect clock.parse(each("0000-01-01T00:00+00:01", "9999-12-31T24:00", "9999-12-31T23:59-00:01"))
     is none
 }

@@ -94,7 +94,7 @@ test "a total of which a ninth is extrapolated is marked, until that's noise" {
   expect total_after(with_short_table(csv, 30)) == "Wear 0% of life"
 }
 
-test "a total is marked for swings above the table too, but not for a small share" {
+test "a total is marked for swings above the table, but not for a small share" {
   expect total_after(with_short_table("0,0\n1,40\n")) == "Wear ~0.800% of life"
   expect total_after(with_short_table("0,0\n1,10\n2,6\n3,20\n")) == "Wear 0.216% of life"
 }

@@ -4,7 +4,7 @@ fn sample_window() -> Window { Window.new([0, 10, 800, 1600]) }
 
 fn span(window: Window) -> (Int, Int) { (window.start(), window.end()) }
 
-test "it starts with the whole record, and zooms in on the cursor" {
+test "the window starts with the whole record, and zooms in on the cursor" {
   var window = sample_window()
   expect span(window) == (0, 1600)
   window.pan(:later, :short)
@@ -35,7 +35,7 @@ test "the longest and the shortest records can be explored" {
   expect span(window) == (window.first, window.last)
 }
 
-test "it stays in the record, and shows the cursor and what it frames" (moves: List<Move>) {
+test "the window stays in the record, and shows the cursor and what it frames" (moves: List<Move>) {
   var window = Window.new([0, 1, 255])
   for move in moves {
     match move {
