@@ -76,6 +76,23 @@ test "a spike is set aside" {
   expect run.has_drawn(["· {count} set aside"]) and run.shows_wear(wear)
 }
 
+test "a set-aside reading before the first kept one or after the last is counted, but has no ×" {
+  run = launch("0,850 / 1,20 / 2,850 / 3,40 / 4,850", "--max 125")
+  expect run.has_drawn(["2 samples over 2s · 3 set aside"]) and run.shows_wear("0.200%")
+  expect run.screen().text().count("×") == 1
+}
+
+test "seconds are rounded to the nearest microsecond before they're compared with a stretch" {
+  run = launch("0,20 / 0.9999999,90 / 2,40", "--skip 1/1")
+  expect run.has_drawn(["· 1 set aside"]) and run.shows_wear("0.200%")
+}
+
+test "a date is rounded down to a microsecond before it's compared with a stretch" {
+  rows = "2026-03-01 10:00:00,20 / 2026-03-01 10:00:00.9999999,90 / 2026-03-01 10:00:02,40"
+  run = launch(rows, "--skip 2026-03-01T10:00:01/2026-03-01T10:00:01")
+  expect not run.has_drawn(["set aside"]) and run.shows_wear("3.70%")
+}
+
 test "a date alone means midnight, so one date to the next skips one day" {
   run = launch(example_record, "--skip=2026-01-10/2026-01-11", joint: example_table)
 

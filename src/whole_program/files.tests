@@ -56,6 +56,11 @@ test "a life table's other headings don't change the wear" {
   expect launch(joint: headings + table_10_to_20).shows_wear("0.200%")
 }
 
+test "a life table's headings for half cycles go unnoticed, unless they say reversals" {
+  headings = each("swing,2Nf", "Swing,Half cycles")
+  expect launch(joint: "{headings} / {samples.table_1_to_100}").shows_wear("0.200%")
+}
+
 test "a life that may have a thousands point is refused, whatever the separator" {
   (joint, line, cell, plainly) = each(
     ("swing;cycles / 10;1.000 / 20;250", 2, "1.000", "1000 or 1"),
@@ -102,7 +107,7 @@ test "a life table whose swing is in Fahrenheit is refused" {
 }
 
 test "a heading that only has an F is taken to be in °C" {
-  headings = each("time,Cell F", "time,90°front", "time (ms),temp_F")
+  headings = each("time,Cell F", "time,90°front", "time (ms),temp_F", "t,Temp (degrees F)")
   expect launch("{headings} / {one_rise}").shows_wear("0.200%")
 }
 
@@ -131,6 +136,11 @@ test "a heading may span lines, and a note may be a quoted ditto mark" {
   )
   run = launch(rows)
   expect run.has_drawn(["{count} samples"]) and run.shows_wear(wear)
+}
+
+test "a stray quote that opens in a heading takes the lines up to the next quote" {
+  run = launch(`t,T," / 0,20,a / 1,90," / 2,30,b / 3,50,c`)
+  expect run.has_drawn(["2 samples"]) and run.shows_wear("0.200%")
 }
 
 test "other separators may be in a column that isn't in use, or in a heading" {

@@ -12,6 +12,11 @@ test "the options choose the sensor and the threshold" {
   expect run.exit_code == 0 and run.has_drawn(["0 full + 1 half cycles · noise < 2.25°"])
 }
 
+test "the example's coolant has its own wear, with the options' short names" {
+  run = launch(example_record, "-c coolant -n 0.7", joint: example_table)
+  expect totals(run) == "Wear 0.0877% of life · 40 full + 5 half cycles · noise < 0.7°"
+}
+
 test "a negative threshold is refused" {
   expect launch(options: "--noise=-1").is_wrong_option("--noise")
 }
