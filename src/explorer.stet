@@ -4,9 +4,10 @@ import ./degrees { Swing }
 import ./histogram { Width }
 import ./life { LifeTable }
 import ./rainflow { Cycle }
+import ./ranking { Rated }
 import ./recording { Recording }
 import ./stretch { Skip, Stretch }
-import ./survey { Rated, Survey }
+import ./survey { Survey }
 import ./window { Direction, Window }
 
 // The state is copied for each key, so its large parts are Frozen.
@@ -37,22 +38,22 @@ pub type Explorer {
 }
   // The cycles depend only on the stretches that are in force, and not on any that were undone.
   claim recording.is_rest_of(@record.value, @loaded.value, @skipped)
-  claim identical(@ranked.value, survey.rank(@record.temperatures, @joint.value))
+  claim identical(@ranked.value, ranking.rank(@record.temperatures, @joint.value))
 
   // The cycles account for the whole record, and the list depends only on them and the threshold.
   // So nothing that's done to the window can change it.
   claim every item in @ranked.value { rainflow.is_real(@record.temperatures, item.cycle) }
   claim @ranked.value.sum(item => rainflow.travel_of(item.cycle))
     == rainflow.travel(@record.temperatures, @record.temperatures.size)
-  claim survey.are_cycles_of(@record.temperatures, @ranked.value)
+  claim ranking.are_cycles_of(@record.temperatures, @ranked.value)
   claim identical(
     @survey.listed,
     @ranked.value.filter(item => item.cycle.swing >= @survey.threshold),
   )
 
   // The wear is the life table's, and the list starts with the greatest.
-  claim every item in @ranked.value { survey.is_rated_by(@joint.value, item) }
-  claim survey.is_in_order(@ranked.value) and survey.is_in_order(@survey.listed)
+  claim every item in @ranked.value { ranking.is_rated_by(@joint.value, item) }
+  claim ranking.is_in_order(@ranked.value) and ranking.is_in_order(@survey.listed)
   claim every item in @survey.listed { item.wear <= @survey.listed[0].wear }
 
   // What's extrapolated depends only on the list and the life table, so it follows the threshold.
@@ -89,7 +90,7 @@ pub fn Explorer.new(
   claim result.window.first == result.record.times[0]
   claim result.window.last == result.record.times[result.record.times.size - 1]
 
-  ranked = survey.rank(record.temperatures, joint)
+  ranked = ranking.rank(record.temperatures, joint)
   loaded = Frozen.of(record)
   Explorer {
     window: Window.new(loaded.times),
@@ -357,7 +358,7 @@ fn Explorer.count_again(edit self, take skipped: List<Stretch>, take record: Rec
   claim keeps_place(old self, self)
 
   previous = @selection().map(item => ends(@record.value, item.cycle))
-  ranked = survey.rank(record.temperatures, @joint.value)
+  ranked = ranking.rank(record.temperatures, @joint.value)
   kept = Survey.new(ranked, @joint.value, @survey.threshold)
   @selected = kept.listed.find_where(item => ends(record, item.cycle) == previous) else 0
   @window = Window.like(@window, record.times)

@@ -1,6 +1,7 @@
 // Counts cycles by the size of their swing.
 import ./degrees { Degrees, Swing, hundredth }
-import ./survey { Rated, Survey }
+import ./ranking { Rated }
+import ./survey { Survey }
 import ./tally { Bin, Group }
 
 // Bin number n has the swings from n times `width` up to, but not including, the next bin's.
@@ -35,7 +36,7 @@ spec fn adds_up(total: Bin, groups: [Group], first: Int, end: Int, width: Width)
 // A bin is a whole number of hundredths, so a group is never split between two.
 proof fn groups_fill_bins(found: Survey, total: Bin, first: Int, end: Int, width: Width) {
   require 0 <= edge(first, width) <= edge(end, width) <= Int.max_value()
-  require adds_up(total, found.sizes.groups, first, end, width)
+  require adds_up(total, found.tally.groups, first, end, width)
   claim total.full == found.listed.count(
     item => item.cycle.closes_at is not none
       and not is_below(item, first, width)
@@ -50,7 +51,7 @@ proof fn groups_fill_bins(found: Survey, total: Bin, first: Int, end: Int, width
   prove edge(first, width) * hundredth.units == first * width.units
   prove edge(end, width) * hundredth.units == end * width.units
 
-  prove tally.agree(found.sizes.groups, found.listed, edge(first, width), edge(end, width))
+  prove tally.agree(found.tally.groups, found.listed, edge(first, width), edge(end, width))
 }
 
 spec fn is_in_bin(item: Rated, bin: Int, width: Width) -> Bool {
@@ -128,7 +129,7 @@ pub fn of(
     result.first <= selected.units / result.width.units < result.first + result.bins.size
   }
 
-  (groups, largest) = (found.sizes.groups[..], found.sizes.largest)
+  (groups, largest) = (found.tally.groups[..], found.tally.largest)
   width = chosen else Width.units(round_above(largest.units / max_rows))
   count = if found.listed.is_empty() { 0 } else { bin_of(largest, width) + 1 }
   (first, end) = in_view(count, max_rows, bin_of(selected, width))
@@ -202,7 +203,7 @@ pub fn Histogram.tallest(self, found: Survey) -> Int? {
 
   // There may be a hundred million bins, so the empty ones aren't kept.
   var counts = Map<Size, Int>()
-  for group in found.sizes.groups {
+  for group in found.tally.groups {
     counts.get_or_insert(bin_of_group(group, @width), 0) += group.counts.cycles()
   }
 

@@ -4,7 +4,8 @@ import ./degrees
 import ./histogram { Histogram, RowCount, Width }
 import ./labels
 import ./palette
-import ./survey { Rated, Survey }
+import ./ranking { Rated }
+import ./survey { Survey }
 import ./tally { Bin }
 
 const headings = ["Swing °C", "Full", "Half", "Wear"]

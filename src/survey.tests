@@ -1,4 +1,6 @@
 import ./astm
+import ./degrees { Temperature }
+import ./ranking { rank }
 
 type Level = Int where -6 <= it <= 6
 type Threshold = Int where 0 <= it <= 13

@@ -1,7 +1,7 @@
 // Adds up the listed cycles for each hundredth of a degree. No bin is narrower, so any histogram
 // can be made from these few totals.
 import ./degrees { Swing, hundredth }
-import ./survey { Rated }
+import ./ranking { Rated }
 
 pub data Bin { full: Size = 0, half: Size = 0, wear: F64 = 0.0 }
 

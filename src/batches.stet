@@ -1,5 +1,5 @@
 // Batches the listed cycles by when they start, so that a frame can deal with many of them at once.
-import ./survey { Rated }
+import ./ranking { Rated }
 
 // `positions` are places in the list. None of those cycles has a sample before `first` or after
 // `last`.
@@ -9,7 +9,7 @@ pub data Batch { first: Size, last: Size, positions: List<Size> = [] }
 const samples_per_batch = 1024
 
 // Each listed cycle is in one batch.
-pub fn batches_of(listed: [Rated]) -> List<Batch> {
+pub fn of(listed: [Rated]) -> List<Batch> {
   var batches = List<Batch>()
   for position, item in listed {
     at = item.cycle.start / samples_per_batch
