@@ -15,12 +15,10 @@ pub fn lay_out(app: Explorer, lane_count: Size) -> Layout {
   past = app.record.times.partition_point(time => time <= app.window.end())
   var candidates = List<Candidate>(), in_view = 0
   for batch in app.survey.batches {
-    if batch.last < first or batch.first >= past { continue }
+    if batch.is_outside(first, past) { continue }
 
     // Most batches are all in view and all too brief to draw, so they only need counting.
-    if first <= batch.first
-        and batch.last < past
-        and not app.is_long_enough(batch.first, batch.last) {
+    if batch.is_inside(first, past) and not app.is_long_enough(batch.first, batch.last) {
       in_view += batch.positions.size
       continue
     }
