@@ -1,18 +1,20 @@
 // Counts cycles by the size of their swing.
+part proofs/histogram
+
 import ./degrees { Degrees, Swing, hundredth }
 import ./ranking { Rated }
 import ./survey { Survey }
-import ./tally { Bin, Group }
+import ./tally { Counts, Group }
 
 // Bin number n has the swings from n times `width` up to, but not including, the next bin's.
 pub data Histogram {
   width: Width,
   // The number of the first bin that's in view.
   first: Size,
-  bins: List<Bin>,
+  bins: List<Counts>,
   // The totals of the bins that are out of view on each side, if there are any.
-  below: Bin?,
-  above: Bin?,
+  below: Counts?,
+  above: Counts?,
 }
 
 pub type Width = Degrees where it > 0 and it.units % hundredth.units == 0
@@ -24,63 +26,29 @@ fn bin_of_group(group: Group, width: Width) -> Size {
   group.hundredths / (width.units / hundredth.units)
 }
 
-// The hundredth at which a bin starts.
-spec fn edge(bin: Int, width: Width) -> Int { bin * (width.units / hundredth.units) }
-
-// `total` adds up the groups that are in the bins from `first` up to `end`.
-spec fn adds_up(total: Bin, groups: [Group], first: Int, end: Int, width: Width) -> Bool {
-  total.full == tally.full_in(groups, edge(first, width), edge(end, width))
-    and total.half == tally.half_in(groups, edge(first, width), edge(end, width))
+// `counts` has just the listed cycles that are in the bins from `first` up to `end`.
+spec fn counts_bins(counts: Counts, listed: [Rated], first: Int, end: Int, width: Width) -> Bool {
+  (counts.full, counts.half) == tally.cycles_between(listed, first * width.units, end * width.units)
 }
 
-// A bin is a whole number of hundredths, so a group is never split between two.
-proof fn groups_fill_bins(found: Survey, total: Bin, first: Int, end: Int, width: Width) {
-  require 0 <= edge(first, width) <= edge(end, width) <= Int.max_value()
-  require adds_up(total, found.tally.groups, first, end, width)
-  claim total.full == found.listed.count(
-    item => item.cycle.closes_at is not none
-      and not is_below(item, first, width)
-      and is_below(item, end, width)
-  )
-  claim total.half == found.listed.count(
-    item => item.cycle.closes_at is none
-      and not is_below(item, first, width)
-      and is_below(item, end, width)
-  )
-
-  prove edge(first, width) * hundredth.units == first * width.units
-  prove edge(end, width) * hundredth.units == end * width.units
-
-  prove tally.agree(found.tally.groups, found.listed, edge(first, width), edge(end, width))
+// Each bin and each total has just the listed cycles of its sizes. A total above has no upper
+// bound.
+spec fn counts_by_size(shown: Histogram, listed: [Rated]) -> Bool {
+  (first, end, width) = (shown.first, shown.first + shown.bins.size, shown.width)
+  (every at, bin in shown.bins { counts_bins(bin, listed, first + at, first + at + 1, width) })
+    and (if shown.below is some(total) { counts_bins(total, listed, 0, first, width) })
+    and (if shown.above is some(total) { counts_bins(total, listed, end, Int.max_value(), width) })
 }
 
-spec fn is_in_bin(item: Rated, bin: Int, width: Width) -> Bool {
-  bin * width.units <= item.cycle.swing.units < (bin + 1) * width.units
+spec fn cycles_in(below: Counts?, bins: [Counts], above: Counts?) -> Int {
+  cycles_of(below) + bins.sum(bin => bin.full + bin.half) + cycles_of(above)
 }
 
-spec fn is_below(item: Rated, bin: Int, width: Width) -> Bool {
-  item.cycle.swing.units < bin * width.units
+spec fn cycles_of(total: Counts?) -> Int {
+  if total is some(counts) { counts.full + counts.half } else { 0 }
 }
 
-spec fn totals_below(total: Bin, listed: [Rated], bin: Int, width: Width) -> Bool {
-  total.full
-      == listed.count(item => item.cycle.closes_at is not none and is_below(item, bin, width))
-    and total.half
-      == listed.count(item => item.cycle.closes_at is none and is_below(item, bin, width))
-}
-
-spec fn totals_above(total: Bin, listed: [Rated], bin: Int, width: Width) -> Bool {
-  total.full
-      == listed.count(item => item.cycle.closes_at is not none and not is_below(item, bin, width))
-    and total.half
-      == listed.count(item => item.cycle.closes_at is none and not is_below(item, bin, width))
-}
-
-spec fn cycles_in(total: Bin?) -> Int {
-  if total is some(bin) { bin.full + bin.half } else { 0 }
-}
-
-spec fn rows_for(total: Bin?) -> Int {
+spec fn rows_for(total: Counts?) -> Int {
   if total is none { 0 } else { 1 }
 }
 
@@ -92,28 +60,10 @@ pub fn of(
   chosen: Width? = none,
   selected: Swing = 0,
 ) -> Histogram {
-  claim every at, bin in result.bins {
-    bin.full == found.listed.count(
-      item => item.cycle.closes_at is not none and is_in_bin(item, result.first + at, result.width)
-    )
-      and bin.half == found.listed.count(
-        item => item.cycle.closes_at is none and is_in_bin(item, result.first + at, result.width)
-      )
-  }
-
-  claim if result.below is some(total) {
-    totals_below(total, found.listed, result.first, result.width)
-  }
-
-  claim if result.above is some(total) {
-    totals_above(total, found.listed, result.first + result.bins.size, result.width)
-  }
+  claim counts_by_size(result, found.listed)
 
   // No cycle falls outside the rows, and no row falls off the screen.
-  claim cycles_in(result.below)
-      + result.bins.sum(bin => bin.full + bin.half)
-      + cycles_in(result.above)
-    == found.listed.size
+  claim cycles_in(result.below, result.bins, result.above) == found.listed.size
   claim if chosen is none or max_rows >= 3 {
     rows_for(result.below) + result.bins.size + rows_for(result.above) <= max_rows
   }
@@ -129,25 +79,38 @@ pub fn of(
     result.first <= selected.units / result.width.units < result.first + result.bins.size
   }
 
-  (groups, largest) = (found.tally.groups[..], found.tally.largest)
-  width = chosen else Width.units(round_above(largest.units / max_rows))
-  count = if found.listed.is_empty() { 0 } else { bin_of(largest, width) + 1 }
+  width = chosen else Width.units(round_above(found.tally.largest.units / max_rows))
+  count = if found.listed.is_empty() { 0 } else { bin_of(found.tally.largest, width) + 1 }
   (first, end) = in_view(count, max_rows, bin_of(selected, width))
+  (below, bins, above) = add_up(found.tally.groups, width, first, end, count)
+  proof groups_stand_for_cycles(found, below, bins, above, width, first, count)
+  Histogram {
+    width,
+    first,
+    bins,
+    below: if first > 0 { below } else { none },
+    above: if end < count { above } else { none },
+  }
+}
 
-  var bins = List.filled(end - first, Bin {}), below = Bin {}, above = Bin {}
-  prove every item in found.listed { is_below(item, count, width) }
-  prove every group in groups { group.hundredths < edge(count, width) }
+// Of `count` bins, returns the total of those before `first`, each from there up to `end`, and the
+// total of the rest.
+fn add_up(
+  groups: [Group],
+  width: Width,
+  first: Size,
+  end: Size,
+  count: Size,
+) -> (Counts, List<Counts>, Counts) {
+  proved require first <= end <= count
+  proved require every group in groups { group.hundredths < edge(count, width) }
+  claim result.1.size == end - first
+  claim share_out(groups, result.0, result.1, result.2, width, first, count)
+
+  var bins = List.filled(end - first, Counts {}), below = Counts {}, above = Counts {}
   for done, group in groups {
     invariant bins.size == end - first
-    invariant every at, bin in bins {
-      adds_up(bin, groups[..done], first + at, first + at + 1, width)
-    }
-
-    invariant adds_up(below, groups[..done], 0, first, width)
-    invariant adds_up(above, groups[..done], end, count, width)
-    invariant cycles_in(below) + bins.sum(bin => bin.full + bin.half) + cycles_in(above)
-      == groups[..done].sum(seen => seen.counts.full + seen.counts.half)
-    invariant (first > 0 or cycles_in(below) == 0) and (end < count or cycles_in(above) == 0)
+    invariant share_out(groups[..done], below, bins, above, width, first, count)
 
     at = bin_of_group(group, width)
     if at < first {
@@ -159,26 +122,7 @@ pub fn of(
     }
   }
 
-  proof groups_fill_bins(found, below, 0, first, width)
-  proof groups_fill_bins(found, above, end, count, width)
-  prove every at, bin in bins {
-    bin.full == found.listed.count(
-      item => item.cycle.closes_at is not none and is_in_bin(item, first + at, width)
-    )
-      and bin.half == found.listed.count(
-        item => item.cycle.closes_at is none and is_in_bin(item, first + at, width)
-      )
-  } by {
-    groups_fill_bins(found, bin, first + at, first + at + 1, width)
-  }
-
-  Histogram {
-    width,
-    first,
-    bins,
-    below: if first > 0 { below } else { none },
-    above: if end < count { above } else { none },
-  }
+  (below, bins, above)
 }
 
 // Of `count` bins, returns the first that's in view and the one after the last. The rest take a row
@@ -202,12 +146,12 @@ pub fn Histogram.tallest(self, found: Survey) -> Int? {
   if @below is none and @above is none { return @bins.map(bin => bin.cycles()).max() }
 
   // There may be a hundred million bins, so the empty ones aren't kept.
-  var counts = Map<Size, Int>()
+  var cycles = Map<Size, Int>()
   for group in found.tally.groups {
-    counts.get_or_insert(bin_of_group(group, @width), 0) += group.counts.cycles()
+    cycles.get_or_insert(bin_of_group(group, @width), 0) += group.counts.cycles()
   }
 
-  counts.values().max()
+  cycles.values().max()
 }
 
 // Returns the first round number of hundredths that's greater than `limit`. Both are in units.

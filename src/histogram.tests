@@ -15,16 +15,16 @@ test "a swing on a boundary is in the bin above it" {
     of(listing([rated(9.999999, true), rated(10, true), rated(10, false), rated(35, false)]), 4)
   expect found.width == 10
   expect found.bins == [
-    Bin { full: 1, wear: 0.125 },
-    Bin { full: 1, half: 1, wear: 0.25 },
-    Bin {},
-    Bin { half: 1, wear: 0.125 },
+    Counts { full: 1, wear: 0.125 },
+    Counts { full: 1, half: 1, wear: 0.25 },
+    Counts {},
+    Counts { half: 1, wear: 0.125 },
   ]
 }
 
 test "the largest swing always has a bin" {
   expect of(listing([rated(40, true)]), 4).width == 15
-  expect of(listing([rated(1_000_273.15, true)]), 1).bins == [Bin { full: 1, wear: 0.125 }]
+  expect of(listing([rated(1_000_273.15, true)]), 1).bins == [Counts { full: 1, wear: 0.125 }]
 }
 
 test "no cycles make no bins" { expect of(listing([]), 5).bins.is_empty() }
@@ -48,7 +48,7 @@ test "a chosen width is kept, and the bins that don't fit are added up on each s
   )
   found = of(listing(listed), 5, 5, selected)
   expect found.width == 5 and found.first == first
-  expect found.bins == List.filled(shown, Bin { full: 1, wear: 0.125 })
+  expect found.bins == List.filled(shown, Counts { full: 1, wear: 0.125 })
   expect found.below?.full == below and found.above?.full == above
 }
 
@@ -62,8 +62,8 @@ test "of a hundred million bins, only those in view are made" {
   expect found == Histogram {
     width: 0.01,
     first: 100_027_314,
-    bins: [Bin {}, Bin { half: 1, wear: 0.125 }],
-    below: Bin { full: 1, wear: 0.125 },
+    bins: [Counts {}, Counts { half: 1, wear: 0.125 }],
+    below: Counts { full: 1, wear: 0.125 },
     above: none,
   }
 }

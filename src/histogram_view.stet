@@ -6,22 +6,22 @@ import ./labels
 import ./palette
 import ./ranking { Rated }
 import ./survey { Survey }
-import ./tally { Bin }
+import ./tally { Counts }
 
 const headings = ["Swing °C", "Full", "Half", "Wear"]
 const eighths = ["", "▏", "▎", "▍", "▌", "▋", "▊", "▉"]
 
 // `number` is the bin's, or none for the total of several that are out of view.
-data Row { range: Text, counts: Bin, number: Size? = none }
+data Row { range: Text, counts: Counts, number: Size? = none }
 
 // Every listed cycle is counted in one of the rows, however many bins a chosen width makes.
 pub fn draw(edit frame: Frame, found: Survey, selection: Rated?, width: Width? = none) {
   max_rows = RowCount.of(frame.rows - 1) else return
-  counts = histogram.of(found, max_rows, width, selection?.cycle.swing else 0)
-  tallest = counts.tallest(found) else return
-  selected = selection.map(item => histogram.bin_of(item.cycle.swing, counts.width))
+  shown = histogram.of(found, max_rows, width, selection?.cycle.swing else 0)
+  tallest = shown.tallest(found) else return
+  selected = selection.map(item => histogram.bin_of(item.cycle.swing, shown.width))
 
-  rows = rows_of(counts)
+  rows = rows_of(shown)
   lines = align(cells(rows, found.wear)).map(line => tui.truncate(line, frame.columns))
   frame.put(0, 0, lines[0], palette.strong)
   bars_start = lines[0].char_count() + 1
@@ -42,26 +42,26 @@ pub fn draw(edit frame: Frame, found: Survey, selection: Rated?, width: Width? =
   }
 }
 
-fn rows_of(counts: Histogram) -> List<Row> {
+fn rows_of(shown: Histogram) -> List<Row> {
   var rows = List<Row>()
-  if counts.below is some(total) {
-    rows.push(Row { range: "< {bound(counts, 0)}", counts: total })
+  if shown.below is some(total) {
+    rows.push(Row { range: "< {bound(shown, 0)}", counts: total })
   }
 
-  for at, bin in counts.bins {
-    range = "{bound(counts, at)}–{bound(counts, at + 1)}"
-    rows.push(Row { range, counts: bin, number: counts.first + at })
+  for at, bin in shown.bins {
+    range = "{bound(shown, at)}–{bound(shown, at + 1)}"
+    rows.push(Row { range, counts: bin, number: shown.first + at })
   }
 
-  if counts.above is some(total) {
-    rows.push(Row { range: "≥ {bound(counts, counts.bins.size)}", counts: total })
+  if shown.above is some(total) {
+    rows.push(Row { range: "≥ {bound(shown, shown.bins.size)}", counts: total })
   }
 
   rows
 }
 
 // Returns the lower bound of the bin that's at this position among those in view.
-fn bound(counts: Histogram, at: Size) -> Text { degrees.exact(counts.width * (counts.first + at)) }
+fn bound(shown: Histogram, at: Size) -> Text { degrees.exact(shown.width * (shown.first + at)) }
 
 fn cells(rows: [Row], total_wear: F64) -> List<List<Text>> {
   var lines: List<List<Text>> = [headings.map(heading => Text(heading))]

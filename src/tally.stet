@@ -3,44 +3,45 @@
 import ./degrees { Swing, hundredth }
 import ./ranking { Rated }
 
-pub data Bin { full: Size = 0, half: Size = 0, wear: F64 = 0.0 }
+// How many cycles there are in some range of sizes, and their wear.
+pub data Counts { full: Size = 0, half: Size = 0, wear: F64 = 0.0 }
 
-pub fn Bin.cycles(self) -> Int { @full + @half }
+pub fn Counts.cycles(self) -> Int { @full + @half }
 
-pub fn Bin.add(edit self, other: Bin) {
+pub fn Counts.add(edit self, other: Counts) {
   @full += other.full
   @half += other.half
   @wear += other.wear
 }
 
 // The cycles whose swings round down to this many hundredths.
-pub data Group { hundredths: Size, counts: Bin = Bin {} }
+pub data Group { hundredths: Size, counts: Counts = Counts {} }
 
 pub data Tally { groups: List<Group>, largest: Swing }
 
-pub spec fn full_in(groups: [Group], low: Int, high: Int) -> Int {
-  groups.sum(group => if low <= group.hundredths < high { group.counts.full } else { 0 })
+// The numbers of full and of half cycles whose swing is at least `low` and less than `high`, which
+// are in a Swing's units. Every claim about a group, a bin or a total is in these terms.
+pub spec fn cycles_between(listed: [Rated], low: Int, high: Int) -> (Int, Int) {
+  (
+    listed.count(item => low <= item.cycle.swing.units < high and item.cycle.closes_at is not none),
+    listed.count(item => low <= item.cycle.swing.units < high and item.cycle.closes_at is none),
+  )
 }
 
-pub spec fn half_in(groups: [Group], low: Int, high: Int) -> Int {
-  groups.sum(group => if low <= group.hundredths < high { group.counts.half } else { 0 })
-}
-
-pub spec fn is_within(item: Rated, low: Int, high: Int) -> Bool {
-  low * hundredth.units <= item.cycle.swing.units < high * hundredth.units
-}
-
-// The groups from `low` up to `high` count just the listed cycles of those sizes.
-pub spec fn agree(groups: [Group], listed: [Rated], low: Int, high: Int) -> Bool {
-  full_in(groups, low, high)
-      == listed.count(item => item.cycle.closes_at is not none and is_within(item, low, high))
-    and half_in(groups, low, high)
-      == listed.count(item => item.cycle.closes_at is none and is_within(item, low, high))
+// The same two numbers as the groups give them, where `low` and `high` are in hundredths.
+pub spec fn groups_between(groups: [Group], low: Int, high: Int) -> (Int, Int) {
+  (
+    groups.sum(group => if low <= group.hundredths < high { group.counts.full } else { 0 }),
+    groups.sum(group => if low <= group.hundredths < high { group.counts.half } else { 0 }),
+  )
 }
 
 pub spec fn is_tally_of(tally: Tally, listed: [Rated]) -> Bool {
   (every low: Int {
-    every high: Int { agree(tally.groups, listed, low, high) }
+    every high: Int {
+      groups_between(tally.groups, low, high)
+        == cycles_between(listed, low * hundredth.units, high * hundredth.units)
+    }
   })
     and tally.groups.sum(group => group.counts.full + group.counts.half) == listed.size
     and listed.all(item => item.cycle.swing <= tally.largest)
@@ -63,7 +64,7 @@ pub fn of(listed: [Rated]) -> Tally {
     at = places.get_or_insert(hundredths, groups.size)
     if at == groups.size { groups.push(Group { hundredths }) }
     (full, half) = if item.cycle.is_full() { (1, 0) } else { (0, 1) }
-    groups[at].counts.add(Bin { full, half, wear: item.wear })
+    groups[at].counts.add(Counts { full, half, wear: item.wear })
     largest = max(largest, item.cycle.swing)
   }
 
