@@ -98,7 +98,7 @@ pub fn show_details(app: Explorer) {
 
 fn describe(record: Recording, cycle: Cycle) -> Text {
   verb = if record.rises(cycle.start, cycle.end) { "Heats" } else { "Cools" }
-  length = labels.duration(record.times[cycle.last()] - record.times[cycle.start])
+  length = labels.duration(record.time_between(cycle.start, cycle.last()))
   outcome = if cycle.is_full() {
     "and closes in {length}"
   } else {

@@ -1,6 +1,7 @@
 import /test/key_codes { down, home, page_down, page_up, up }
 import ./samples { example_with, explore, explore_example, faulty_example, nested }
 import ./screens { lines_after, lines_of, press, render, shows, tables_in }
+import ./view
 
 test "the cycles are listed by wear, and extrapolated wear is marked" {
   rows = tables_in(lines_after(explore(nested)))
@@ -78,11 +79,11 @@ test "the list depends on what it shows, and not on what it showed before" (choi
 test "the list's columns fit the rows in view as soon as a key or a resize changes those" (
   choices: Choices,
 ) {
-  var app = faulty(), session = ui.Session.new((100, 24))
+  var state = view.State { app: faulty() }, session = ui.Session.new((100, 24))
   for choice in choices {
     session.send_keys(list_keys[choice % list_keys.size])
     if choice >= 200 { session.resize((100, choice - 180)) }
-    screen = render(edit session, edit app).text()
-    expect not screen.contains("…") and screen == render(edit session, edit app).text()
+    screen = render(edit session, edit state).text()
+    expect not screen.contains("…") and screen == render(edit session, edit state).text()
   }
 }

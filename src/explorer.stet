@@ -32,9 +32,6 @@ pub type Explorer {
   pub readonly bin_width: Width?,
   // The threshold that the program started with.
   given_threshold: Swing,
-  pub shows_help: Bool = false,
-  // The last key would have left fewer than two readings.
-  pub shows_refusal: Bool = false,
 }
   // The cycles depend only on the stretches that are in force, and not on any that were undone.
   claim recording.is_rest_of(@record.value, @loaded.value, @skipped)
@@ -139,17 +136,6 @@ pub fn Explorer.visit(edit self, position: Int) {
   @window.frame(@record.times[item.cycle.start], @record.times[item.cycle.last()])
 }
 
-// A cycle stands out once it lasts for this fraction of the window, or some 2 of 80 columns.
-const visible_fraction = 32
-
-pub fn Explorer.stands_out(self, cycle: Cycle) -> Bool {
-  @is_long_enough(cycle.start, cycle.last())
-}
-
-pub fn Explorer.is_long_enough(self, first: Size, last: Size) -> Bool {
-  @record.times[last] - @record.times[first] >= @window.width / visible_fraction
-}
-
 pub type End = start | end
 
 fn sample_at(cycle: Cycle, which: End) -> Size {
@@ -170,12 +156,12 @@ pub fn Explorer.jump_to(edit self, which: End) {
   @window.jump_to(@record.times[sample_at(item.cycle, which)])
 }
 
-// Moves the cursor to the next peak or valley of a cycle that stands out, and selects that cycle.
-// Where two half cycles meet, it selects the one with more wear.
-pub fn Explorer.step(edit self, direction: Direction) {
+// Moves the cursor to the next peak or valley of a cycle that lasts at least this long, and selects
+// that cycle. Where two half cycles meet, it selects the one with more wear.
+pub fn Explorer.step(edit self, direction: Direction, shortest: Int) {
   var nearest: Stop? = none
   for position, item in @survey.listed {
-    if not @stands_out(item.cycle) { continue }
+    if @record.time_between(item.cycle.start, item.cycle.last()) < shortest { continue }
     for sample in [item.cycle.start, item.cycle.end] {
       offset = @record.times[sample] - @window.cursor
       distance = if direction is :later { offset } else { -offset }
@@ -283,12 +269,12 @@ pub fn Explorer.toggle_mark(edit self) {
 }
 
 // Sets aside the sample that's nearest to the cursor, and all from there to any mark, unless that
-// would leave fewer than two.
-pub fn Explorer.set_aside(edit self) {
-  claim if @skipped == old @skipped {
-    identical(self, Explorer { ..old self, shows_refusal: true })
-  } else {
+// would leave fewer than two. Returns false if it would.
+pub fn Explorer.set_aside(edit self) -> Bool {
+  claim if result {
     @skipped.size > 0 and @skipped[..@skipped.size - 1] == old @skipped and @mark is none
+  } else {
+    identical(self, old self)
   }
 
   claim keeps_place(old self, self)
@@ -296,13 +282,10 @@ pub fn Explorer.set_aside(edit self) {
   near = @record.times[@near()]
   far = @mark else near
   skipped = @skipped + [Stretch { from: min(near, far), to: max(near, far) }]
-  record = @loaded.without(skipped) else {
-    @shows_refusal = true
-    return
-  }
-
+  record = @loaded.without(skipped) else return false
   @count_again(skipped, record)
   @mark = none
+  true
 }
 
 // Puts back what was last set aside by eye, if anything is.

@@ -1,3 +1,4 @@
+import ./lanes
 import ./samples
 
 const minute = 60_000_000
@@ -78,11 +79,11 @@ test "stepping goes from moment to moment, and selects the cycle that each one m
     (9, 20),
     (9, 20),
   ] {
-    app.step(:later)
+    app.step(:later, lanes.shortest_drawn(app.window))
     expect app.window.cursor == minutes * minute and selected_swing(app) == Swing(swing)
   }
 
-  app.step(:earlier)
+  app.step(:earlier, lanes.shortest_drawn(app.window))
   expect app.window.cursor == 8 * minute
 }
 
@@ -90,9 +91,9 @@ test "stepping passes over a cycle that's too brief for this zoom" {
   var values = List.filled_by(401, at => at * 2)
   values[211] -= 3
   var far = samples.explore(values), near = copy far
-  far.step(:later)
+  far.step(:later, lanes.shortest_drawn(far.window))
   for _ in 0..3 { near.window.zoom_in() }
-  near.step(:later)
+  near.step(:later, lanes.shortest_drawn(near.window))
   expect far.window.cursor == 400 * minute and near.window.cursor == 210 * minute
 }
 
@@ -101,7 +102,7 @@ test "setting a reading aside keeps the threshold, the window and a cycle that h
   app.visit(2)
   app.window.jump_to(3 * minute)
   before = app.window
-  app.set_aside()
+  expect app.set_aside()
   expect swings(app) == [80, 30, 20, 6] and selected_swing(app) == 20 and app.window == before
   app.undo()
   expect swings(app) == [80, 30, 20, 10] and selected_swing(app) == 20 and app.window == before
@@ -111,10 +112,10 @@ test "the selection follows its cycle up the list, and goes to the top once that
   var app = samples.explore(samples.nested)
   app.select(4)
   app.window.jump_to(9 * minute)
-  app.set_aside()
+  expect app.set_aside()
   expect app.selected == 3 and selected_swing(app) == 1
   app.select(2)
   app.jump_to(each(End.start, :end))
-  app.set_aside()
+  expect app.set_aside()
   expect app.selected == 0
 }

@@ -1,6 +1,7 @@
 // Chooses the cycles to draw at this zoom, and puts each in a lane below those that it interrupts.
 import ./explorer { Explorer }
 import ./rainflow { Cycle }
+import ./window { Window }
 
 // `position` is the cycle's place in the list.
 pub data Bar { position: Size, lane: Size }
@@ -10,15 +11,23 @@ pub data Layout { bars: List<Bar>, hidden: Size }
 
 data Candidate { position: Size, cycle: Cycle }
 
+// A cycle stands out once it lasts for this fraction of the window, or some 2 of 80 columns.
+const visible_fraction = 32
+
+// Returns how long a cycle has to last to be drawn.
+pub fn shortest_drawn(window: Window) -> Int { window.width / visible_fraction }
+
 pub fn lay_out(app: Explorer, lane_count: Size) -> Layout {
   first = app.record.sample_from(app.window.start())
   past = app.record.times.partition_point(time => time <= app.window.end())
+  shortest = shortest_drawn(app.window)
   var candidates = List<Candidate>(), in_view = 0
   for batch in app.survey.batches {
     if batch.is_outside(first, past) { continue }
 
     // Most batches are all in view and all too brief to draw, so they only need counting.
-    if batch.is_inside(first, past) and not app.is_long_enough(batch.first, batch.last) {
+    if batch.is_inside(first, past)
+        and app.record.time_between(batch.first, batch.last) < shortest {
       in_view += batch.positions.size
       continue
     }
@@ -27,7 +36,9 @@ pub fn lay_out(app: Explorer, lane_count: Size) -> Layout {
       cycle = app.survey.listed[position].cycle
       if first <= cycle.start < past or first <= cycle.end < past {
         in_view += 1
-        if app.stands_out(cycle) { candidates.push(Candidate { position, cycle }) }
+        if app.record.time_between(cycle.start, cycle.last()) >= shortest {
+          candidates.push(Candidate { position, cycle })
+        }
       }
     }
   }

@@ -93,8 +93,11 @@ test "at any zoom, the batches give the cycles that reading the whole list does"
 
       layout = lay_out(app, 1000)
       expect layout.bars.size + layout.hidden == in_view.size
-      expect layout.bars.map(bar => bar.position).sorted()
-        == in_view.filter(at => app.stands_out(app.survey.listed[at].cycle))
+      expect layout.bars.map(bar => bar.position).sorted() == in_view.filter(at => {
+        cycle = app.survey.listed[at].cycle
+        app.record.times[cycle.last()] - app.record.times[cycle.start] >= app.window.width / 32
+      })
+
       app.window.zoom_in()
     }
   }

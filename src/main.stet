@@ -71,11 +71,13 @@ fn load<T: Owned>(file: cli.File, parse: fn(Str) -> T fails sheet.Problem | siev
 
 // Takes over the terminal, runs the view until it ends, and then puts the terminal back. Last, it
 // prints the options that repeat what the user set aside.
-fn run_on_screen(edit app: Explorer) -> ui.Ending {
+fn run_on_screen(take app: Explorer) -> ui.Ending {
+  var state = view.State { app }
+
   // An Esc and a quick second key are two presses, and not Alt.
   options = ui.Options { uses_alt: false }
   (ending, received) = terminal.full_screen(time_to_stop, screen => with ScreenIo = screen.io() {
-    ui.run(edit app, options, (edit draft, edit provider) => with ui.View = edit provider {
+    ui.run(edit state, options, (edit draft, edit provider) => with ui.View = edit provider {
       view.show(edit draft)
     })
   }) catch e {
@@ -85,8 +87,8 @@ fn run_on_screen(edit app: Explorer) -> ui.Ending {
   // If a signal stopped the program, it exits by that signal once main has returned.
   if received is some(signal) {
     Signals.exit_with_signal(signal)
-  } else if not app.skipped.is_empty() {
-    Console.print(app.skip_options())
+  } else if not state.app.skipped.is_empty() {
+    Console.print(state.app.skip_options())
   }
 
   ending
@@ -97,8 +99,7 @@ fn run(options: Options) -> ui.Ending {
   joint = load(options.life, life.parse)
   rules = Rules { min: options.min, max: options.max, spike: options.spike, skips: options.skip }
   record = load(options.record, text => recording.parse(text, options.column, rules))
-  var app = Explorer.new(record, joint, options.noise, options.bin)
-  run_on_screen(edit app)
+  run_on_screen(Explorer.new(record, joint, options.noise, options.bin))
 }
 
 fn main() -> u8 {

@@ -39,7 +39,7 @@ test "a spike among thousands sets the scale until it's set aside, and again onc
   values[700] = 90
   var app = explore(values)
   app.window.jump_to(app.record.times[700])
-  app.set_aside()
+  expect app.set_aside()
   expect Plot.new(app.record.value, app.window, 1, 3).high == 1.0
   app.undo()
   expect Plot.new(app.record.value, app.window, 1, 3).high == 90.0

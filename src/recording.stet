@@ -206,6 +206,8 @@ pub fn Recording.rises(self, from: Size, to: Size) -> Bool {
   @temperatures[from] < @temperatures[to]
 }
 
+pub fn Recording.time_between(self, from: Size, to: Size) -> Int { @times[to] - @times[from] }
+
 // Returns the first sample that's at or after a time, or the number of samples if there's none.
 pub fn Recording.sample_from(self, time: Time) -> Size {
   claim every at, other in @times { (at < result) == (other < time) }

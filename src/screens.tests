@@ -6,13 +6,15 @@ import ./view
 
 // Types these keys, and returns the screen that results.
 pub fn press(edit app: Explorer, keys: Str, size: (Int, Int) = (80, 24)) -> Frame {
-  var session = ui.Session.new(size)
+  var session = ui.Session.new(size), state = view.State { app }
   session.send_keys(keys)
-  render(edit session, edit app)
+  screen = render(edit session, edit state)
+  app = state.app
+  screen
 }
 
-pub fn render(edit session: ui.Session, edit app: Explorer) -> Frame {
-  session.render((edit provider) => with ui.View = edit provider { view.show(edit app) })
+pub fn render(edit session: ui.Session, edit state: view.State) -> Frame {
+  session.render((edit provider) => with ui.View = edit provider { view.show(edit state) })
 }
 
 pub fn lines_of(screen: Frame) -> List<Text> { screen.text().lines().map(line => Text(line)) }

@@ -8,6 +8,7 @@ import ./explorer { Explorer }
 import ./help
 import ./histogram_view
 import ./labels
+import ./lanes
 import ./palette
 import ./recording { Recording }
 import ./survey { Survey }
@@ -21,21 +22,29 @@ const min_rows = 18
 const min_overview_columns = 5
 const max_overview_columns = 20
 
+// The explorer, and what only the screen needs to know.
+pub data State {
+  app: Explorer,
+  shows_help: Bool = false,
+  // The last key would have left fewer than two readings.
+  shows_refusal: Bool = false,
+}
+
 // This runs several times for each key, so the state changes only inside a handler.
-pub fn show(edit app: Explorer) {
+pub fn show(edit state: State) {
   ui.with_size((columns, rows) => {
     if columns >= min_columns and rows >= min_rows {
-      show_screen(edit app, columns)
+      show_screen(edit state.app, state.shows_refusal, columns)
     } else {
       ui.text("Make the terminal at least {min_columns} by {min_rows}, or press q to quit.")
     }
   })
 
-  handle_keys(edit app)
-  if app.shows_help { help.show(edit app.shows_help) }
+  handle_keys(edit state)
+  if state.shows_help { help.show(edit state.shows_help) }
 }
 
-fn show_screen(edit app: Explorer, columns: Size) {
+fn show_screen(edit app: Explorer, shows_refusal: Bool, columns: Size) {
   ui.row(gap: 1, () => {
     runs = title(app.record.value, columns - 1 - min_overview_columns)
     room = columns - 1 - runs.sum(run => tui.display_width(run.text))
@@ -47,11 +56,11 @@ fn show_screen(edit app: Explorer, columns: Size) {
   ui.canvas((edit frame) => chart.draw(edit frame, app))
   show_tables(edit app)
   cycle_list.show_details(app)
-  show_last_line(app)
+  show_last_line(app, shows_refusal)
 }
 
-fn show_last_line(app: Explorer) {
-  if app.shows_refusal {
+fn show_last_line(app: Explorer, shows_refusal: Bool) {
+  if shows_refusal {
     ui.label(
       "That would leave fewer than two readings, so nothing has changed.",
       style: palette.aside,
@@ -73,13 +82,14 @@ fn show_tables(edit app: Explorer) {
   })
 }
 
-fn handle_keys(edit app: Explorer) {
+fn handle_keys(edit state: State) {
   // Any key dismisses a refusal, and then does what it usually does.
   ui.intercept_keys(_ => {
-    app.shows_refusal = false
+    state.shows_refusal = false
     false
   })
 
+  edit app = state.app
   if is_typed("n") { app.visit(app.selected + 1) }
   if is_typed("p") { app.visit(app.selected - 1) }
   if ui.is_pressed(:enter) { app.visit(app.selected) }
@@ -89,8 +99,8 @@ fn handle_keys(edit app: Explorer) {
 
   if is_typed("i") { app.visit_inner() }
   if is_typed("o") { app.visit_outer() }
-  if is_typed(",") { app.step(:earlier) }
-  if is_typed(".") { app.step(:later) }
+  if is_typed(",") { app.step(:earlier, lanes.shortest_drawn(app.window)) }
+  if is_typed(".") { app.step(:later, lanes.shortest_drawn(app.window)) }
   if is_typed(`{`) { app.step_bin(:smaller) }
   if is_typed(`}`) { app.step_bin(:larger) }
   if is_typed("[") { app.jump_to(:start) }
@@ -104,13 +114,13 @@ fn handle_keys(edit app: Explorer) {
   if ui.is_pressed(:left, mods: :shift) or is_typed("H") { app.window.pan(:earlier, :long) }
   if ui.is_pressed(:right, mods: :shift) or is_typed("L") { app.window.pan(:later, :long) }
 
-  if is_typed("x") { app.set_aside() }
+  if is_typed("x") { state.shows_refusal = not app.set_aside() }
   if is_typed("m") { app.toggle_mark() }
   if is_typed("u") { app.undo() }
 
   if is_typed("<") { app.lower_threshold() }
   if is_typed(">") { app.raise_threshold() }
-  if is_typed("?") { app.shows_help = true }
+  if is_typed("?") { state.shows_help = true }
   if is_typed("q") { ui.quit() }
 }
 
