@@ -51,7 +51,6 @@ pub type Explorer {
   // The wear is the life table's, and the list starts with the greatest.
   claim every item in @ranked.value { ranking.is_rated_by(@joint.value, item) }
   claim ranking.is_in_order(@ranked.value) and ranking.is_in_order(@survey.listed)
-  claim every item in @survey.listed { item.wear <= @survey.listed[0].wear }
 
   // What's extrapolated depends only on the list and the life table, so it follows the threshold.
   claim identical(
@@ -60,7 +59,7 @@ pub type Explorer {
   )
 
   // The threshold is always one that the keys can come back to.
-  claim @survey.threshold == @given_threshold or thresholds.has(@survey.threshold)
+  claim @survey.threshold == @given_threshold or fixed_steps.has(@survey.threshold)
 
   claim @selected < max(@survey.listed.size, 1)
   claim every method {
@@ -158,7 +157,7 @@ pub fn Explorer.jump_to(edit self, which: End) {
 
 // Moves the cursor to the next peak or valley of a cycle that lasts at least this long, and selects
 // that cycle. Where two half cycles meet, it selects the one with more wear.
-pub fn Explorer.step(edit self, direction: Direction, shortest: Int) {
+pub fn Explorer.jump_to_next_turn(edit self, direction: Direction, shortest: Int) {
   var nearest: Stop? = none
   for position, item in @survey.listed {
     if @record.time_between(item.cycle.start, item.cycle.last()) < shortest { continue }
@@ -196,7 +195,7 @@ pub type Toward = smaller | larger
 
 // Selects the cycle with the greatest wear in the next bin that has any. It does nothing if no
 // width was chosen, since all the bins are then in view.
-pub fn Explorer.step_bin(edit self, toward: Toward) {
+pub fn Explorer.select_in_next_bin(edit self, toward: Toward) {
   width = @bin_width else return
   current = @selection() else return
   from = histogram.bin_of(current.cycle.swing, width)
@@ -208,15 +207,15 @@ pub fn Explorer.step_bin(edit self, toward: Toward) {
   }
 }
 
-// The keys step through these, and the one that the command line gave.
-const thresholds: [Swing] = [
+// The threshold steps through these, and the one that the command line gave.
+const fixed_steps: [Swing] = [
   0, 0.01, 0.02, 0.05, 0.1, 0.2, 0.3, 0.5, 1, 2, 3, 5, 10, 20, 30, 50, 100,
 ]
 
-fn Explorer.steps(self) -> List<Swing> { thresholds + [@given_threshold] }
+fn Explorer.threshold_steps(self) -> List<Swing> { fixed_steps + [@given_threshold] }
 
 spec fn is_step(app: Explorer, threshold: Swing) -> Bool {
-  threshold == app.given_threshold or thresholds.has(threshold)
+  threshold == app.given_threshold or fixed_steps.has(threshold)
 }
 
 pub fn Explorer.raise_threshold(edit self) {
@@ -228,7 +227,9 @@ pub fn Explorer.raise_threshold(edit self) {
     }
   }
 
-  if @steps().filter(step => step > @survey.threshold).min() is some(next) { @set_threshold(next) }
+  if @threshold_steps().filter(step => step > @survey.threshold).min() is some(next) {
+    @set_threshold(next)
+  }
 }
 
 pub fn Explorer.lower_threshold(edit self) {
@@ -240,7 +241,9 @@ pub fn Explorer.lower_threshold(edit self) {
     }
   }
 
-  if @steps().filter(step => step < @survey.threshold).max() is some(next) { @set_threshold(next) }
+  if @threshold_steps().filter(step => step < @survey.threshold).max() is some(next) {
+    @set_threshold(next)
+  }
 }
 
 // The selected cycle stays selected, unless it's now noise. Then the list goes back to its top.

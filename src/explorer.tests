@@ -79,11 +79,11 @@ test "stepping goes from moment to moment, and selects the cycle that each one m
     (9, 20),
     (9, 20),
   ] {
-    app.step(:later, lanes.shortest_drawn(app.window))
+    app.jump_to_next_turn(:later, lanes.shortest_drawn(app.window))
     expect app.window.cursor == minutes * minute and selected_swing(app) == Swing(swing)
   }
 
-  app.step(:earlier, lanes.shortest_drawn(app.window))
+  app.jump_to_next_turn(:earlier, lanes.shortest_drawn(app.window))
   expect app.window.cursor == 8 * minute
 }
 
@@ -91,9 +91,9 @@ test "stepping passes over a cycle that's too brief for this zoom" {
   var values = List.filled_by(401, at => at * 2)
   values[211] -= 3
   var far = samples.explore(values), near = copy far
-  far.step(:later, lanes.shortest_drawn(far.window))
+  far.jump_to_next_turn(:later, lanes.shortest_drawn(far.window))
   for _ in 0..3 { near.window.zoom_in() }
-  near.step(:later, lanes.shortest_drawn(near.window))
+  near.jump_to_next_turn(:later, lanes.shortest_drawn(near.window))
   expect far.window.cursor == 400 * minute and near.window.cursor == 210 * minute
 }
 

@@ -99,10 +99,16 @@ fn handle_keys(edit state: State) {
 
   if is_typed("i") { app.visit_inner() }
   if is_typed("o") { app.visit_outer() }
-  if is_typed(",") { app.step(:earlier, lanes.shortest_drawn(app.window)) }
-  if is_typed(".") { app.step(:later, lanes.shortest_drawn(app.window)) }
-  if is_typed(`{`) { app.step_bin(:smaller) }
-  if is_typed(`}`) { app.step_bin(:larger) }
+  if is_typed(",") {
+    app.jump_to_next_turn(:earlier, lanes.shortest_drawn(app.window))
+  }
+
+  if is_typed(".") {
+    app.jump_to_next_turn(:later, lanes.shortest_drawn(app.window))
+  }
+
+  if is_typed(`{`) { app.select_in_next_bin(:smaller) }
+  if is_typed(`}`) { app.select_in_next_bin(:larger) }
   if is_typed("[") { app.jump_to(:start) }
   if is_typed("]") { app.jump_to(:end) }
 
