@@ -258,10 +258,9 @@ fn Explorer.set_threshold(edit self, threshold: Swing) {
     }
   }
 
-  previous = @selection()?.cycle
-  kept = Survey.new(@ranked.value, @joint.value, threshold)
-  @selected = kept.listed.find_where(item => item.cycle == previous) else 0
-  @survey = Frozen.of(kept)
+  proof ranking.no_two_start_together(@record.temperatures, @ranked.value)
+  (@survey, @selected) =
+    list_again(@record.value, @ranked.value, @joint.value, threshold, @selected_ends())
 }
 
 // Returns the sample that's nearest to the cursor.
@@ -314,6 +313,47 @@ fn ends(record: Recording, cycle: Cycle) -> (Time, Time) {
   (record.times[cycle.start], record.times[cycle.end])
 }
 
+fn Explorer.selected_ends(self) -> (Time, Time)? {
+  @selection().map(item => ends(@record.value, item.cycle))
+}
+
+// Returns the survey for a new threshold or a new count, and the position in it to select. That's
+// the cycle with the `wanted` ends if one is listed, and otherwise the top.
+fn list_again(
+  record: Recording,
+  ranked: [Rated],
+  joint: LifeTable,
+  threshold: Swing,
+  wanted: (Time, Time)?,
+) -> (Frozen<Survey>, Size) {
+  proved require every item in ranked { item.cycle.start < item.cycle.end < record.times.size }
+  claim if ranking.is_in_order(ranked) { ranking.is_in_order(result.0.listed) }
+
+  found = Survey.new(ranked, joint, threshold)
+  position = find_by_ends(record, found.listed, wanted) else 0
+  (Frozen.of(found), position)
+}
+
+spec fn has_ends(record: Recording, cycle: Cycle, wanted: (Time, Time)?) -> Bool {
+  wanted is some((start, end))
+    and record.times.get(cycle.start) == start
+    and record.times.get(cycle.end) == end
+}
+
+fn find_by_ends(record: Recording, listed: [Rated], wanted: (Time, Time)?) -> Size? {
+  proved require every item in listed { item.cycle.start < item.cycle.end < record.times.size }
+  claim if result is some(at) {
+    at < listed.size and has_ends(record, listed[at].cycle, wanted)
+  } else {
+    every item in listed { not has_ends(record, item.cycle, wanted) }
+  }
+
+  // Comparing samples is much quicker than looking up the times of millions of cycles.
+  (start_time, end_time) = try wanted
+  (start, end) = (try record.sample_at(start_time), try record.sample_at(end_time))
+  listed.find_where(item => item.cycle.start == start and item.cycle.end == end)
+}
+
 spec fn keeps_place(before: Explorer, after: Explorer) -> Bool {
   after.survey.threshold == before.survey.threshold
     and window.stays(before.window, after.window)
@@ -343,12 +383,10 @@ fn Explorer.count_again(edit self, take skipped: List<Stretch>, take record: Rec
   claim @window.first == @record.times[0] and @window.last == @record.times[@record.times.size - 1]
   claim keeps_place(old self, self)
 
-  previous = @selection().map(item => ends(@record.value, item.cycle))
   ranked = ranking.rank(record.temperatures, @joint.value)
-  kept = Survey.new(ranked, @joint.value, @survey.threshold)
-  @selected = kept.listed.find_where(item => ends(record, item.cycle) == previous) else 0
+  (@survey, @selected) =
+    list_again(record, ranked, @joint.value, @survey.threshold, @selected_ends())
   @window = Window.like(@window, record.times)
-  @survey = Frozen.of(kept)
   @ranked = Frozen.of(ranked)
   @record = Frozen.of(record)
   @skipped = skipped

@@ -12,6 +12,16 @@ pub spec fn are_cycles_of(values: [Temperature], ranked: [Rated]) -> Bool {
     and is_permutation(ranked.map(item => item.cycle), rainflow.count(values))
 }
 
+// So a cycle can be found again by where it starts.
+pub proof fn no_two_start_together(values: [Temperature], ranked: [Rated]) {
+  require are_cycles_of(values, ranked)
+  claim every a in ranked {
+    every b in ranked {
+      if a.cycle.start == b.cycle.start { a.cycle == b.cycle }
+    }
+  }
+}
+
 // A full cycle has the life table's wear for its swing, and a half cycle has half of that.
 pub spec fn is_rated_by(joint: LifeTable, item: Rated) -> Bool {
   joint.wear(item.cycle.swing) returns _

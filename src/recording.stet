@@ -215,6 +215,14 @@ pub fn Recording.sample_from(self, time: Time) -> Size {
   @times.partition_point(other => other < time)
 }
 
+// Returns the sample that's at just this time, if there is one.
+pub fn Recording.sample_at(self, time: Time) -> Size? {
+  claim every at, other in @times { (result == at) == (other == time) }
+
+  at = @sample_from(time)
+  if @times.get(at) == time { at } else { none }
+}
+
 // Returns the temperature at a time in the record, on a straight line between its samples.
 pub fn Recording.temperature_at(self, time: Time) -> F64 {
   after = @sample_from(time)
