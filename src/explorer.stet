@@ -15,7 +15,7 @@ pub type Explorer {
   // The record as the options left it.
   loaded: Frozen<Recording>,
   // What's been set aside by eye, oldest first. Undoing needs no more than this.
-  pub readonly skipped: List<Stretch> = [],
+  pub readonly stretches_by_eye: List<Stretch> = [],
   // What's left, which is all that's counted and drawn.
   pub readonly record: Frozen<Recording>,
   pub readonly joint: Frozen<LifeTable>,
@@ -34,7 +34,7 @@ pub type Explorer {
   given_threshold: Swing,
 }
   // The cycles depend only on the stretches that are in force, and not on any that were undone.
-  claim recording.is_rest_of(@record.value, @loaded.value, @skipped)
+  claim recording.is_rest_of(@record.value, @loaded.value, @stretches_by_eye)
   claim identical(@ranked.value, ranking.rank(@record.temperatures, @joint.value))
 
   // The cycles account for the whole record, and the list depends only on them and the threshold.
@@ -68,7 +68,7 @@ pub type Explorer {
   claim every method {
     identical(@loaded, old @loaded)
       and identical(@joint, old @joint)
-      and (@skipped != old @skipped
+      and (@stretches_by_eye != old @stretches_by_eye
         or (identical(@record, old @record) and identical(@ranked, old @ranked)))
   }
 
@@ -274,7 +274,9 @@ pub fn Explorer.toggle_mark(edit self) {
 // would leave fewer than two. Returns false if it would.
 pub fn Explorer.set_aside(edit self) -> Bool {
   claim if result {
-    @skipped.size > 0 and @skipped[..@skipped.size - 1] == old @skipped and @mark is none
+    @stretches_by_eye.size > 0
+      and @stretches_by_eye[..@stretches_by_eye.size - 1] == old @stretches_by_eye
+      and @mark is none
   } else {
     identical(self, old self)
   }
@@ -283,27 +285,27 @@ pub fn Explorer.set_aside(edit self) -> Bool {
 
   near = @record.times[@near()]
   far = @mark else near
-  skipped = @skipped + [Stretch { from: min(near, far), to: max(near, far) }]
-  record = @loaded.without(skipped) else return false
-  @count_again(skipped, record)
+  stretches = @stretches_by_eye + [Stretch { from: min(near, far), to: max(near, far) }]
+  record = @loaded.without(stretches) else return false
+  @count_again(stretches, record)
   @mark = none
   true
 }
 
 // Puts back what was last set aside by eye, if anything is.
 pub fn Explorer.undo(edit self) {
-  claim @skipped == (old @skipped)[..max((old @skipped).size - 1, 0)]
+  claim @stretches_by_eye == (old @stretches_by_eye)[..max((old @stretches_by_eye).size - 1, 0)]
   claim keeps_place(old self, self)
 
-  if @skipped.is_empty() { return }
-  skipped = copy @skipped[..@skipped.size - 1]
-  record = @loaded.without(skipped) else panic("these left enough readings before")
-  @count_again(skipped, record)
+  if @stretches_by_eye.is_empty() { return }
+  stretches = copy @stretches_by_eye[..@stretches_by_eye.size - 1]
+  record = @loaded.without(stretches) else panic("these left enough readings before")
+  @count_again(stretches, record)
 }
 
 // Returns the options that would set aside what's been set aside by eye.
 pub fn Explorer.skip_options(self) -> Text {
-  @skipped.map(stretch => "--skip={Skip { clock: @record.clock, stretch }}").join(" ")
+  @stretches_by_eye.map(stretch => "--skip={Skip { clock: @record.clock, stretch }}").join(" ")
 }
 
 // The times of a cycle's start and end. Unlike its samples' numbers, they outlast a new count.
@@ -373,13 +375,14 @@ spec fn keeps_selection(before: Explorer, after: Explorer) -> Bool {
 // It makes no difference what else was set aside and then undone, or how wide the bins are.
 pub proof fn only_what_is_in_force_counts(a: Explorer, b: Explorer) {
   require identical(a.loaded, b.loaded) and identical(a.joint, b.joint)
-  require a.skipped == b.skipped and a.survey.threshold == b.survey.threshold
+  require a.stretches_by_eye == b.stretches_by_eye and a.survey.threshold == b.survey.threshold
   claim identical(a.survey.listed, b.survey.listed) and identical(a.survey.wear, b.survey.wear)
 }
 
 // The selected cycle stays selected, if one with the same ends is listed.
-fn Explorer.count_again(edit self, take skipped: List<Stretch>, take record: Recording) {
-  proved require recording.is_rest_of(record, @loaded.value, skipped) and skipped != @skipped
+fn Explorer.count_again(edit self, take stretches: List<Stretch>, take record: Recording) {
+  proved require recording.is_rest_of(record, @loaded.value, stretches)
+    and stretches != @stretches_by_eye
   claim @window.first == @record.times[0] and @window.last == @record.times[@record.times.size - 1]
   claim keeps_place(old self, self)
 
@@ -389,5 +392,5 @@ fn Explorer.count_again(edit self, take skipped: List<Stretch>, take record: Rec
   @window = Window.like(@window, record.times)
   @ranked = Frozen.of(ranked)
   @record = Frozen.of(record)
-  @skipped = skipped
+  @stretches_by_eye = stretches
 }

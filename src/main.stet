@@ -87,7 +87,7 @@ fn run_on_screen(take app: Explorer) -> ui.Ending {
   // If a signal stopped the program, it exits by that signal once main has returned.
   if received is some(signal) {
     Signals.exit_with_signal(signal)
-  } else if not state.app.skipped.is_empty() {
+  } else if not state.app.stretches_by_eye.is_empty() {
     Console.print(state.app.skip_options())
   }
 
@@ -97,7 +97,13 @@ fn run_on_screen(take app: Explorer) -> ui.Ending {
 fn run(options: Options) -> ui.Ending {
   // The table is small, so a mistake in it is reported before the long wait for the record.
   joint = load(options.life, life.parse)
-  rules = Rules { min: options.min, max: options.max, spike: options.spike, skips: options.skip }
+  rules = Rules {
+    min: options.min,
+    max: options.max,
+    spike: options.spike,
+    stretches_by_option: options.skip,
+  }
+
   record = load(options.record, text => recording.parse(text, options.column, rules))
   run_on_screen(Explorer.new(record, joint, options.noise, options.bin))
 }

@@ -40,7 +40,7 @@ pub fn parse(text: Str, sensor: Str? = none, rules: Rules = Rules {}) -> Recordi
   })
 
   if reader.clock is some(used) { rules.check_clock(used) }
-  reader.set_aside(rules.find_bad(reader.times, reader.temperatures))
+  reader.apply_rules(rules)
   Reader { sensor: name, clock: some(kind), times, temperatures, missing, aside, .. } =
     take reader else fail too_short(0)
   if times.size < 2 { fail too_short(aside.size) }
@@ -48,10 +48,10 @@ pub fn parse(text: Str, sensor: Str? = none, rules: Rules = Rules {}) -> Recordi
   Recording { sensor: name, clock: kind, times, temperatures, missing, aside, extremes }
 }
 
-fn too_short(set_aside: Size) -> Problem {
+fn too_short(aside: Size) -> Problem {
   var reason = "a record needs at least two temperatures"
-  if set_aside > 0 {
-    reason.add(", but {set_aside.with_noun("was", "were")} set aside")
+  if aside > 0 {
+    reason.add(", but {aside.with_noun("was", "were")} set aside")
   }
 
   Problem { reason }
@@ -128,28 +128,31 @@ fn Reader.read_time(edit self, line: Size, text: Str) -> Time {
   time
 }
 
-fn Reader.set_aside(edit self, is_bad: [Bool]) {
-  if is_bad.has(true) {
-    (@times, @temperatures) = sift(@times, @temperatures, is_bad, edit @aside)
+// Those beyond the limits were set aside as they were read. The other rules need the whole record.
+fn Reader.apply_rules(edit self, rules: Rules) {
+  is_aside = rules.find_aside(@times, @temperatures)
+  if is_aside.has(true) {
+    (@times, @temperatures) = sift(@times, @temperatures, is_aside, edit @aside)
   }
 }
 
-// The positions of the times that aren't in any of the stretches.
-pub spec fn outside(times: [Time], stretches: [Stretch]) -> [Int] {
+// The samples that are kept when these stretches are set aside.
+pub spec fn kept_samples(times: [Time], stretches: [Stretch]) -> [Int] {
   range_list(0, times.size).filter(at => not stretch.is_covered(times[at], stretches))
 }
 
-// `rest` has just those of the samples that are outside the stretches, and counts each other once.
+// `rest` has just those of the samples that are kept, and counts each of the others once as set
+// aside.
 pub spec fn is_rest_of(rest: Recording, whole: Recording, stretches: [Stretch]) -> Bool {
-  rest.times == outside(whole.times, stretches).map(at => whole.times[at])
-    and rest.temperatures == outside(whole.times, stretches).map(at => whole.temperatures[at])
+  rest.times == kept_samples(whole.times, stretches).map(at => whole.times[at])
+    and rest.temperatures == kept_samples(whole.times, stretches).map(at => whole.temperatures[at])
     and rest.times.size + rest.aside.size == whole.times.size + whole.aside.size
     and rest.missing == whole.missing
 }
 
 // Sets aside the samples in these stretches too. Returns none if fewer than two would be left.
 pub fn Recording.without(self, stretches: [Stretch]) -> Recording? {
-  claim (result is none) == (outside(@times, stretches).size < 2)
+  claim (result is none) == (kept_samples(@times, stretches).size < 2)
   claim if result is some(rest) { is_rest_of(rest, self, stretches) }
 
   var aside = copy @aside
@@ -168,28 +171,28 @@ pub fn Recording.without(self, stretches: [Stretch]) -> Recording? {
   }
 }
 
-// The positions before `end` that aren't bad.
-spec fn good(is_bad: [Bool], end: Int) -> [Int] {
-  range_list(0, end).filter(at => is_bad.get(at) == false)
+// The positions before `end` that aren't set aside.
+spec fn kept_before(is_aside: [Bool], end: Int) -> [Int] {
+  range_list(0, end).filter(at => is_aside.get(at) == false)
 }
 
-// Returns the readings that aren't bad, and adds the times of the others to `aside`.
+// Returns the readings that are kept, and adds the times of the others to `aside`.
 fn sift(
   times: [Time],
   temperatures: [Temperature],
-  is_bad: [Bool],
+  is_aside: [Bool],
   edit aside: List<Time>,
 ) -> (List<Time>, List<Temperature>) {
-  require times.size == temperatures.size == is_bad.size
-  claim result.0 == good(is_bad, times.size).map(at => times[at])
-  claim result.1 == good(is_bad, times.size).map(at => temperatures[at])
+  require times.size == temperatures.size == is_aside.size
+  claim result.0 == kept_before(is_aside, times.size).map(at => times[at])
+  claim result.1 == kept_before(is_aside, times.size).map(at => temperatures[at])
   claim result.0.size + aside.size == times.size + (old aside).size
 
   var kept_times = List<Time>(), kept_temperatures = List<Temperature>()
   kept_times.reserve(times.size)
   kept_temperatures.reserve(times.size)
   for at, time in times {
-    if is_bad[at] {
+    if is_aside[at] {
       aside.push(time)
     } else {
       kept_times.push(time)

@@ -169,7 +169,9 @@ test "the rules together set aside what a plain model does" (
     min: lowest.map(_ => degrees.Degrees(low)),
     max: headroom.map(_ => degrees.Degrees(high)),
     spike: spike.map(height => sieve.Height(height)),
-    skips: stretches.map(((from, to)) => Skip.read("{from}/{to}") else panic("it's a stretch")),
+    stretches_by_option: stretches.map(
+      ((from, to)) => Skip.read("{from}/{to}") else panic("it's a stretch")
+    ),
   }
 
   others = List

@@ -123,5 +123,6 @@ test "after any edits, the results are those of a file with blanks, and the opti
   expect results_of(app) == results_of(edited)
 
   skips = app.skip_options().words().filter_map(word => Skip.read(word.trim_prefix("--skip=")))
-  expect explore_csv(csv, 2, Rules { ..rules, skips }).record.value == app.record.value
+  expect explore_csv(csv, 2, Rules { ..rules, stretches_by_option: skips }).record.value
+    == app.record.value
 }

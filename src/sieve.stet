@@ -9,14 +9,15 @@ pub data Rules {
   min: Degrees? = none,
   max: Degrees? = none,
   spike: Height? = none,
-  skips: List<Skip> = [],
+  // What `--skip` gave. Those that `x` takes are the explorer's.
+  stretches_by_option: List<Skip> = [],
 }
 
 // A stretch is written in another kind of time than the record is.
 pub data OtherClock { given: clock.Clock, needed: clock.Clock }
 
 pub fn Rules.check_clock(self, needed: clock.Clock) {
-  for skip in @skips {
+  for skip in @stretches_by_option {
     if skip.clock != needed { fail OtherClock { given: skip.clock, needed } }
   }
 }
@@ -64,18 +65,18 @@ fn Rules.find_spikes(self, values: [Temperature]) -> List<Bool> {
 }
 
 // Given all of the readings that are within the limits, says of each whether it's set aside. One
-// that's skipped is still a neighbour.
-pub fn Rules.find_bad(self, times: [Time], values: [Temperature]) -> List<Bool> {
+// that's in a stretch is still a neighbour.
+pub fn Rules.find_aside(self, times: [Time], values: [Temperature]) -> List<Bool> {
   require times.size == values.size
   proved require times.strictly_sorted((a, b) => a < b)
   claim result.size == times.size
   claim every at, time in times {
     result[at]
       == ((@spike is some(height) and is_spike(values, at, height))
-        or any skip in @skips { skip.stretch.from <= time <= skip.stretch.to })
+        or any skip in @stretches_by_option { skip.stretch.from <= time <= skip.stretch.to })
   }
 
   spikes = @find_spikes(values)
-  skipped = stretch.find_covered(times, @skips.map(skip => skip.stretch))
-  List.filled_by(times.size, at => spikes[at] or skipped[at])
+  covered = stretch.find_covered(times, @stretches_by_option.map(skip => skip.stretch))
+  List.filled_by(times.size, at => spikes[at] or covered[at])
 }
