@@ -11,7 +11,7 @@ import extra/term_ui as ui
 import ./degrees { Degrees, Swing }
 import ./explorer { Explorer }
 import ./life
-import ./recording
+import ./record_file
 import ./sheet
 import ./sieve { Rules }
 import ./stretch { Skip }
@@ -104,7 +104,7 @@ fn run(options: Options) -> ui.Ending {
     stretches_by_option: options.skip,
   }
 
-  record = load(options.record, text => recording.parse(text, options.column, rules))
+  record = load(options.record, text => record_file.parse(text, options.column, rules))
   run_on_screen(Explorer.new(record, joint, options.noise, options.bin))
 }
 

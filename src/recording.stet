@@ -1,10 +1,8 @@
-// A record of one sensor's temperatures, and how it's read from CSV.
+// A record of one sensor's temperatures, and what the screen asks of it.
 import ./clock { Time }
 import ./degrees { Temperature }
 import ./extremes { Extremes }
-import ./heading
-import ./sheet { Problem }
-import ./sieve { Rules }
+import ./sieve
 import ./stretch { Stretch }
 
 // A sample is a reading that's kept. It's known by its index in `times` and `temperatures`.
@@ -22,118 +20,21 @@ pub type Recording {
   // Finding a sample by its time depends on this.
   claim are_rising(@times)
 
-spec fn are_rising(times: [Time]) -> Bool { times.strictly_sorted((a, b) => a < b) }
+pub spec fn are_rising(times: [Time]) -> Bool { times.strictly_sorted((a, b) => a < b) }
 
-// Reads rows that begin with a time. The temperature is in the column whose heading is `sensor`,
-// or else in the second.
-pub fn parse(text: Str, sensor: Str? = none, rules: Rules = Rules {}) -> Recording {
-  var reader = Reader {}
-  sheet.each_row(text, sensor, (line, kind, cells) => {
-    if cells.size < 2 {
-      fail Problem { line, reason: "a row needs a time and a temperature" }
-    }
+pub fn Recording.new(
+  take sensor: Text,
+  kind: clock.Clock,
+  take times: List<Time>,
+  take temperatures: List<Temperature>,
+  missing: Size,
+  take aside: List<Time>,
+) -> Recording {
+  require times.size == temperatures.size >= 2
+  proved require are_rising(times)
 
-    match kind {
-      :headings => reader.read_headings(line, cells, sensor)
-      :values => reader.read_sample(line, cells, rules)
-    }
-  })
-
-  if reader.clock is some(used) { rules.check_clock(used) }
-  reader.apply_rules(rules)
-  Reader { sensor: name, clock: some(kind), times, temperatures, missing, aside, .. } =
-    take reader else fail too_short(0)
-  if times.size < 2 { fail too_short(aside.size) }
   extremes = Extremes.new(temperatures)
-  Recording { sensor: name, clock: kind, times, temperatures, missing, aside, extremes }
-}
-
-fn too_short(aside: Size) -> Problem {
-  var reason = "a record needs at least two temperatures"
-  if aside > 0 {
-    reason.add(", but {aside.with_noun("was", "were")} set aside")
-  }
-
-  Problem { reason }
-}
-
-type Reader {
-  sensor: Text = "",
-  column: Size = 1,
-  clock: clock.Clock? = none,
-  // The last row's time, even if it had no reading.
-  latest: Time? = none,
-  times: List<Time> = [],
-  temperatures: List<Temperature> = [],
-  missing: Size = 0,
-  aside: List<Time> = [],
-}
-  claim are_rising(@times) and every time in @times { @latest is some(last) and time <= last }
-
-fn Reader.read_headings(edit self, line: Size, cells: [Text], sensor: Str?) {
-  if sensor is some(name) { @column = column_named(name, line, cells) }
-  @sensor = cells[@column].trim()
-  heading.check_unit(line, @sensor)
-}
-
-fn column_named(name: Str, line: Size, headings: [Text]) -> Size {
-  sensors = headings[1..].map(heading => Text(heading.trim()))
-  at = sensors.find_where(sensor => sensor == name) else fail Problem {
-    line,
-    reason: `no column is named "` + name + `". There's ` + sensors.join(", "),
-  }
-
-  if sensors.count(sensor => sensor == name) > 1 {
-    fail Problem { line, reason: "more than one column is named \"{name}\"" }
-  }
-
-  at + 1
-}
-
-fn Reader.read_sample(edit self, line: Size, cells: [Text], rules: Rules) {
-  time = @read_time(line, cells[0].trim())
-  reading = cells[@column].trim()
-  if sheet.is_missing(reading) {
-    @missing += 1
-    return
-  }
-
-  if rules.is_beyond_limits(reading) { return @aside.push(time) }
-  temperature = degrees.parse_temperature(reading) else fail Problem {
-    line,
-    reason: "\"{reading}\" isn't a temperature from -273.15 to 1,000,000 °C",
-  }
-
-  @times.push(time)
-  @temperatures.push(temperature)
-}
-
-fn Reader.read_time(edit self, line: Size, text: Str) -> Time {
-  (kind, time) = clock.parse(text) else fail Problem {
-    line,
-    reason: "\"{text}\" isn't a number of seconds or a time like 2026-03-01 14:30:00",
-  }
-
-  if @clock is some(earlier) and kind != earlier {
-    reason = "this time is {kind.description}, but the first is {earlier.description}"
-    fail Problem { line, reason }
-  }
-
-  if @latest is some(previous) and time <= previous {
-    fail Problem { line, reason: "this time isn't later than the one before it" }
-  }
-
-  @clock = kind
-  @latest = time
-  time
-}
-
-// Those beyond the limits were set aside as they were read. The other rules need the whole record.
-fn Reader.apply_rules(edit self, rules: Rules) {
-  is_aside = rules.find_aside(@times, @temperatures)
-  if is_aside.has(true) {
-    (@times, @temperatures) = sift(@times, @temperatures, is_aside, edit @aside)
-  }
+  Recording { sensor, clock: kind, times, temperatures, missing, aside, extremes }
 }
 
 // The samples that are kept when these stretches are set aside.
@@ -157,51 +58,9 @@ pub fn Recording.without(self, stretches: [Stretch]) -> Recording? {
 
   var aside = copy @aside
   (times, temperatures) =
-    sift(@times, @temperatures, stretch.find_covered(@times, stretches), edit aside)
+    sieve.sift(@times, @temperatures, stretch.find_covered(@times, stretches), edit aside)
   if times.size < 2 { return none }
-  extremes = Extremes.new(temperatures)
-  Recording {
-    sensor: @sensor,
-    clock: @clock,
-    times,
-    temperatures,
-    missing: @missing,
-    aside,
-    extremes,
-  }
-}
-
-// The positions before `end` that aren't set aside.
-spec fn kept_before(is_aside: [Bool], end: Int) -> [Int] {
-  range_list(0, end).filter(at => is_aside.get(at) == false)
-}
-
-// Returns the readings that are kept, and adds the times of the others to `aside`.
-fn sift(
-  times: [Time],
-  temperatures: [Temperature],
-  is_aside: [Bool],
-  edit aside: List<Time>,
-) -> (List<Time>, List<Temperature>) {
-  require times.size == temperatures.size == is_aside.size
-  claim result.0 == kept_before(is_aside, times.size).map(at => times[at])
-  claim result.1 == kept_before(is_aside, times.size).map(at => temperatures[at])
-  claim result.0.size + aside.size == times.size + (old aside).size
-
-  var kept_times = List<Time>(), kept_temperatures = List<Temperature>()
-  kept_times.reserve(times.size)
-  kept_temperatures.reserve(times.size)
-  for at, time in times {
-    if is_aside[at] {
-      aside.push(time)
-    } else {
-      kept_times.push(time)
-      kept_temperatures.push(temperatures[at])
-    }
-  }
-
-  aside.sort()
-  (kept_times, kept_temperatures)
+  Recording.new(@sensor, @clock, times, temperatures, @missing, aside)
 }
 
 // Returns true if the sample `to` is warmer than the sample `from`.

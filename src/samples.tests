@@ -3,7 +3,7 @@ import ./degrees { Swing }
 import ./explorer { Explorer }
 import ./histogram
 import ./life
-import ./recording
+import ./record_file
 import ./sheet
 import ./sieve { Rules }
 
@@ -47,7 +47,7 @@ pub fn explore_csv(
   rules: Rules = Rules {},
   joint: Str = table_10_to_100,
 ) -> Explorer {
-  Explorer.new(recording.parse(text, rules: rules), life.parse(joint), threshold)
+  Explorer.new(record_file.parse(text, rules: rules), life.parse(joint), threshold)
 }
 
 // Explores a record as the program would with the example's life table and no options.

@@ -1,5 +1,5 @@
 import ./life
-import ./recording
+import ./record_file
 
 // The ways in which people and spreadsheets write a number, of which only the first can be read.
 const spellings = ["#", "#,5", "#,0E+00", "# °C", "#s", "# 000", "<#", "≥ #", "~#", "−#", "(#)"]
@@ -10,7 +10,7 @@ fn life_outcome(text: Str) -> Text {
 }
 
 fn record_outcome(text: Str) -> Text {
-  record = recording.parse(text) catch Problem(problem) { return problem.reason }
+  record = record_file.parse(text) catch Problem(problem) { return problem.reason }
   "{record.temperatures} and {record.missing} missing"
 }
 
@@ -64,7 +64,7 @@ test "of several sensors, the one in use is read as °C, or is refused if it's i
   text = "\n{written(time)},{names.join(",")}\n0,20,21,22\n1,40,41,42\n"
   chosen = each<Int?>(none, 0, 1, 2)
   at = chosen else 0
-  record = recording.parse(text, chosen.map(number => names[number][..])) catch Problem(problem) {
+  record = record_file.parse(text, chosen.map(number => names[number][..])) catch Problem(problem) {
     expect is_fahrenheit(sensors[at])
     expect problem.message().starts_with("line 2: \"{names[at]}\" ")
     return
@@ -105,7 +105,7 @@ test "each line below the headings is a reading, or the first that's broken is r
     )
   }
 
-  record = recording.parse(text) catch Problem(problem) {
+  record = record_file.parse(text) catch Problem(problem) {
     expect first_broken is not none and problem.line == first_broken
     return
   }
@@ -161,7 +161,7 @@ test "whatever an unused column holds, a record is read, or is refused at its ba
 
   text = rows.map(row => row_of(row, separator, quotes_all)).join("\n")
   sensor: Str? = if layout is :note_first { "T" } else { none }
-  record = recording.parse(text, sensor) catch Problem(problem) {
+  record = record_file.parse(text, sensor) catch Problem(problem) {
     expect problem.message().starts_with("line {rows.size}: \"oops\" isn't a temperature")
     return
   }
@@ -187,7 +187,7 @@ test "a life table is read whatever its headings hold" (swing: Note, cycles: Not
 test "a separator has to give a row as many cells as the first" {
   rows = ["0,5\t,\t20", "1,5\t,\t40", "2,5\t,\toops"].map(row => "2026-03-01 10:00:0{row}")
   text = "t\tnote,\tT\n{rows.join("\n")}"
-  expect recording.parse(text, "T") fails Problem { line: some(4), .. }
+  expect record_file.parse(text, "T") fails Problem { line: some(4), .. }
 }
 
 test "cells may be padded with tabs" {
@@ -201,6 +201,6 @@ test "a decimal comma is refused beside any other separator" {
   rows = ["1", "2"].map(second => "{time.replace("#", second)};{reading}{note}")
   top = if headings == "" { "" } else { "{headings}{note}\n" }
   text = (top + rows.join("\n")).replace(";", each(separators[1..]))
-  expect recording.parse(text) fails Problem { line: some(_), .. }
+  expect record_file.parse(text) fails Problem { line: some(_), .. }
   expect life.parse(text) fails Problem { line: some(_), .. }
 }

@@ -80,3 +80,36 @@ pub fn Rules.find_aside(self, times: [Time], values: [Temperature]) -> List<Bool
   covered = stretch.find_covered(times, @stretches_by_option.map(skip => skip.stretch))
   List.filled_by(times.size, at => spikes[at] or covered[at])
 }
+
+// The positions before `end` that aren't set aside.
+pub spec fn kept_before(is_aside: [Bool], end: Int) -> [Int] {
+  range_list(0, end).filter(at => is_aside.get(at) == false)
+}
+
+// Returns the readings that are kept, and adds the times of the others to `aside`.
+pub fn sift(
+  times: [Time],
+  temperatures: [Temperature],
+  is_aside: [Bool],
+  edit aside: List<Time>,
+) -> (List<Time>, List<Temperature>) {
+  require times.size == temperatures.size == is_aside.size
+  claim result.0 == kept_before(is_aside, times.size).map(at => times[at])
+  claim result.1 == kept_before(is_aside, times.size).map(at => temperatures[at])
+  claim result.0.size + aside.size == times.size + (old aside).size
+
+  var kept_times = List<Time>(), kept_temperatures = List<Temperature>()
+  kept_times.reserve(times.size)
+  kept_temperatures.reserve(times.size)
+  for at, time in times {
+    if is_aside[at] {
+      aside.push(time)
+    } else {
+      kept_times.push(time)
+      kept_temperatures.push(temperatures[at])
+    }
+  }
+
+  aside.sort()
+  (kept_times, kept_temperatures)
+}
