@@ -88,7 +88,7 @@ fn run_on_screen(take app: Explorer) -> ui.Ending {
   if received is some(signal) {
     Signals.exit_with_signal(signal)
   } else if not state.app.stretches_by_eye.is_empty() {
-    Console.print(state.app.skip_options())
+    Console.print(stretch.as_options(state.app.record.clock, state.app.stretches_by_eye))
   }
 
   ending

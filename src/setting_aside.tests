@@ -122,7 +122,8 @@ test "after any edits, the results are those of a file with blanks, and the opti
   expect app.record.times == edited.record.times and app.survey.value == edited.survey.value
   expect results_of(app) == results_of(edited)
 
-  skips = app.skip_options().words().filter_map(word => Skip.read(word.trim_prefix("--skip=")))
+  printed = stretch.as_options(app.record.clock, app.stretches_by_eye)
+  skips = printed.words().filter_map(word => Skip.read(word.trim_prefix("--skip=")))
   expect explore_csv(csv, 2, Rules { ..rules, stretches_by_option: skips }).record.value
     == app.record.value
 }

@@ -32,6 +32,11 @@ fn between(first: Str, second: Str) -> Skip? {
   Skip { clock: kind, stretch: Stretch { from, to } }
 }
 
+// Returns the options that would set these stretches aside.
+pub fn as_options(kind: clock.Clock, stretches: [Stretch]) -> Text {
+  stretches.map(stretch => "--skip={Skip { clock: kind, stretch }}").join(" ")
+}
+
 pub spec fn is_covered(time: Time, stretches: [Stretch]) -> Bool {
   any stretch in stretches { stretch.from <= time <= stretch.to }
 }
