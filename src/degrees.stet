@@ -17,6 +17,9 @@ pub fn parse(text: Str) -> Degrees? {
   Degrees.read(text) else Degrees.from_float(try text.to_float(), :half_even)
 }
 
+// A logger writes one of these in a row for which it has no reading.
+pub fn is_missing(text: Str) -> Bool { text.is_empty() or text.equals_no_case_ascii("nan") }
+
 pub fn parse_temperature(text: Str) -> Temperature? { Temperature.of(try parse(text)) }
 
 pub fn parse_swing(text: Str) -> Swing? { Swing.of(try parse(text)) }

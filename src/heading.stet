@@ -2,6 +2,16 @@
 import unicode
 import ./sheet { Problem }
 
+// Returns the columns that have this heading. The first holds the times, so it's never among them.
+pub fn columns_named(name: Str, headings: [Text]) -> List<Size> {
+  var columns = List<Size>()
+  for column in 1..headings.size {
+    if headings[column].trim() == name { columns.push(column) }
+  }
+
+  columns
+}
+
 pub fn names_life(text: Str) -> Bool { has_word(text, ["cycles", "life", "n", "nf"]) }
 
 // An amplitude is half of a swing, and a reversal is half of a cycle.

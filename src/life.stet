@@ -1,6 +1,7 @@
 // The table of how many swings of each size a joint should survive, and the wear that follows.
 import ./degrees { Swing }
 import ./heading
+import ./separator
 import ./sheet { Problem }
 
 type Row { line: Size, swing: Swing, cycles: F64 }
@@ -18,7 +19,7 @@ pub type LifeTable { rows: List<Row> } where rows.size >= 2
 // Reads rows of a swing and the number of such cycles that a joint survives, in any order.
 pub fn parse(text: Str) -> LifeTable {
   var rows = List<Row>()
-  sheet.each_row(text, none, (line, kind, cells) => {
+  sheet.each_row(text, separator.find(text), needs_headings: false, (line, kind, cells) => {
     [swing, cycles] = cells
       else fail Problem { line, reason: "a row needs just a swing and a number of cycles" }
 

@@ -3,6 +3,7 @@ import ./clock { Time }
 import ./degrees { Temperature }
 import ./heading
 import ./recording { Recording }
+import ./separator
 import ./sheet { Problem }
 import ./sieve { Rules }
 
@@ -10,7 +11,7 @@ import ./sieve { Rules }
 // or else in the second.
 pub fn parse(text: Str, sensor: Str? = none, rules: Rules = Rules {}) -> Recording {
   var reader = Reader {}
-  sheet.each_row(text, sensor, (line, kind, cells) => {
+  sheet.each_row(text, separator.find(text, sensor), sensor is not none, (line, kind, cells) => {
     if cells.size < 2 {
       fail Problem { line, reason: "a row needs a time and a temperature" }
     }
@@ -59,23 +60,20 @@ fn Reader.read_headings(edit self, line: Size, cells: [Text], sensor: Str?) {
 }
 
 fn column_named(name: Str, line: Size, headings: [Text]) -> Size {
-  sensors = headings[1..].map(heading => Text(heading.trim()))
-  at = sensors.find_where(sensor => sensor == name) else fail Problem {
-    line,
-    reason: `no column is named "` + name + `". There's ` + sensors.join(", "),
+  match heading.columns_named(name, headings) {
+    [column] => column
+    [] => {
+      sensors = headings[1..].map(cell => Text(cell.trim())).join(", ")
+      fail Problem { line, reason: "no column is named \"{name}\". There's {sensors}" }
+    }
+    else => fail Problem { line, reason: "more than one column is named \"{name}\"" }
   }
-
-  if sensors.count(sensor => sensor == name) > 1 {
-    fail Problem { line, reason: "more than one column is named \"{name}\"" }
-  }
-
-  at + 1
 }
 
 fn Reader.read_sample(edit self, line: Size, cells: [Text], rules: Rules) {
   time = @read_time(line, cells[0].trim())
   reading = cells[@column].trim()
-  if sheet.is_missing(reading) {
+  if degrees.is_missing(reading) {
     @missing += 1
     return
   }

@@ -1,7 +1,6 @@
 // Reads the rows of a CSV file, and describes what's wrong with one.
 import csv
 import unicode
-import ./clock
 
 // `line` is none for a problem with the file as a whole.
 pub data Problem { line: Size? = none, reason: Text }
@@ -25,11 +24,16 @@ pub fn decode(bytes: [u8]) -> Text {
 pub type RowKind = headings | values
 
 // Calls `handle` with the line number, the kind and the cells of each row. The cells aren't
-// trimmed. If the caller wants a `column` by its heading, the first row is taken for the headings.
-pub fn each_row(text: Str, column: Str?, handle: fn(Size, RowKind, [Text]) fails Problem) {
-  var rows = csv.reader(text, find_separator(text, column)), width: Size? = none
+// trimmed. If the caller `needs_headings`, the first row is taken for them, whatever it holds.
+pub fn each_row(
+  text: Str,
+  separator: csv.Separator,
+  needs_headings: Bool,
+  handle: fn(Size, RowKind, [Text]) fails Problem,
+) {
+  var rows = csv.reader(text, separator), width: Size? = none
   while next_row(edit rows) {
-    is_heading = width is none and (column is not none or are_headings(rows.row))
+    is_heading = width is none and (needs_headings or are_headings(rows.row))
 
     // A note of two lines can't be told from two ditto marks, which hide the rows between them.
     if not is_heading and rows.row.any(cell => cell.has('\n')) { fail runs_past(rows.line) }
@@ -45,35 +49,12 @@ pub fn each_row(text: Str, column: Str?, handle: fn(Size, RowKind, [Text]) fails
   }
 }
 
-// Returns the separator that makes sense of most of the first rows. If none makes sense of any, the
-// file will be refused, and the library's guess is the likeliest to quote the cell at fault.
-fn find_separator(text: Str, column: Str?) -> csv.Separator {
-  choices: [csv.Separator; 5] = [csv.guess_separator(text), ',', ';', '\t', '|']
-  choices.max_by(separator => good_rows(text, separator, column)) else panic("there are five")
-}
-
-const rows_to_try = 20
-
-fn good_rows(text: Str, separator: csv.Separator, column: Str?) -> Size {
+// Returns up to `count` rows from the top of a file, and stops early at one that can't be read.
+pub fn first_rows(text: Str, separator: csv.Separator, count: Size) -> List<List<Text>> {
   var reader = csv.reader(text, separator), rows = List<List<Text>>()
-  while rows.size < rows_to_try and (reader.next() catch _ { false }) { rows.push(reader.row) }
-  top = rows.first() else return 0
-  var at = 1
-  if column is some(name) {
-    at += top[1..].find_where(cell => cell.trim() == name) else return 0
-  }
-
-  rows.count(row => row.size == top.size and is_good(row, at))
+  while rows.size < count and (reader.next() catch _ { false }) { rows.push(reader.row) }
+  rows
 }
-
-// The row begins with a time, or a swing, which is written as seconds are. Its cell at `at` is a
-// reading or a life.
-fn is_good(row: [Text], at: Size) -> Bool {
-  cell = row.get(at)?.trim() else return false
-  clock.parse(row[0].trim()) is not none and (is_missing(cell) or cell.to_float() is not none)
-}
-
-pub fn is_missing(cell: Str) -> Bool { cell.is_empty() or cell.equals_no_case_ascii("nan") }
 
 // Tells headings from data, given the first row of a file. A heading is skipped, so data that's
 // badly written, such as `2,5` or `<5`, mustn't pass for one. But a sensor may be named `101 (C)`,
