@@ -19,7 +19,6 @@ These are the ones that neither SPEC.md nor README.md gives.
 
 ### Cycles and wear
 - Cycles are counted by the four-point method. So a repeated largest swing is one full cycle, where ASTM E1049 reports two halves.
-- A cycle's "both ends" are its peak and its valley. The moment at which a full cycle closes is shown too.
 - The record's first sample and its last extreme count as turning points.
 - Half cycles below the noise threshold are left out, as full ones are. Peaks aren't smoothed, so noise on top of a real peak still makes that swing larger.
 - Wear depends on the swing alone, and not on the mean temperature or how long it's held. However far the table is extrapolated, one cycle uses at most one whole life.
