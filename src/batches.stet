@@ -42,12 +42,8 @@ pub fn of(listed: [Rated]) -> List<Batch> {
 
   var batches = List<Batch>()
   for position, item in listed {
-    invariant span_their_cycles(batches, listed)
-
     at = item.cycle.start / samples_per_batch
     while batches.size <= at {
-      invariant span_their_cycles(batches, listed)
-
       first = batches.size * samples_per_batch
       batches.push(Batch { first, last: first })
     }

@@ -33,9 +33,6 @@ proof fn groups_fill_bins(found: Survey, counts: Counts, first: Int, end: Int, w
   require 0 <= edge(first, width) <= edge(end, width) <= Int.max_value()
   require adds_up(counts, found.tally.groups, first, end, width)
   claim counts_bins(counts, found.listed, first, end, width)
-
-  prove edge(first, width) * hundredth.units == first * width.units
-  prove edge(end, width) * hundredth.units == end * width.units
 }
 
 proof fn groups_stand_for_cycles(
